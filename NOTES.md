@@ -1,0 +1,16 @@
+# Notes
+
+## Open questions about the spec
+- **How does the target get back to its start state?** The spec names only the action that sends a message, but a rerun means nothing on a target that's crashed or halfway through a session. So a transport has a second action, `open`, which is called before every run.
+- **What follows when the check rejects a reply?** The spec only shrinks and saves crashes. So a rejection is reported, and the run goes on, or a common bad reply would hide the crashes behind it.
+- **Does a shrunk sequence have to crash in the same way?** The spec says "still crashes", so any crash counts. One bug can then shrink into another, so the original is saved beside it.
+- **What if a crash doesn't happen again?** No sequence is then known to "still crash when rerun". It's saved whole, and marked as not reproduced.
+- **What can a field hold?** The spec speaks of ranges, so a field is an integer. A transport builds any payload from those.
+
+## Rules that must always hold
+1. My target is only ever sent a legal path from the start state, even while a crash is being shrunk, and so is every prefix of what it's sent.
+2. No field is ever sent with a value outside the range that I declared.
+3. A shrunk sequence is never longer than the original.
+4. A sequence that's called shrunk has crashed my target again when it was rerun.
+5. The same seed gives me the same sequences.
+6. A crash that was found isn't lost, and a failure of my transport is never called a crash.
