@@ -2,3 +2,11 @@
 // it.
 
 pub module
+
+import ./src/protocol
+
+pub type Field = protocol.Field
+pub type Kind = protocol.Kind
+pub type Transition = protocol.Transition
+pub type Protocol = protocol.Protocol
+pub type DeclarationError = protocol.DeclarationError
