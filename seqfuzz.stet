@@ -3,6 +3,7 @@
 
 pub module
 
+import ./src/paths
 import ./src/protocol
 
 pub type Field = protocol.Field
@@ -10,3 +11,8 @@ pub type Kind = protocol.Kind
 pub type Transition = protocol.Transition
 pub type Protocol = protocol.Protocol
 pub type DeclarationError = protocol.DeclarationError
+
+pub type Message = paths.Message
+pub type Step = paths.Step
+pub type IllegalMessage = paths.IllegalMessage
+pub type Illegality = paths.Illegality

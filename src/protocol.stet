@@ -1,4 +1,4 @@
-// A protocol's declared state machine, and what it means for a sequence of messages to be legal.
+// A protocol's declared state machine.
 
 // An integer field, whose values run from `low` to `high`, including both.
 pub data Field { name: Text, low: Int, high: Int }
@@ -68,6 +68,13 @@ pub fn Protocol.new(
   if not transitions.any(each => each.from == start) { fail DeclarationError.nothing_to_send }
 
   Protocol { start, kinds, transitions }
+}
+
+pub fn Protocol.fields_of(self, kind: Str) -> [Field] {
+  claim any each in @kinds { each.name == kind and each.fields == result }
+
+  at = @kinds.find_where(each => each.name == kind) else panic("the message kind isn't declared")
+  @kinds[at].fields
 }
 
 fn check_kinds(kinds: [Kind]) fails DeclarationError {
