@@ -44,3 +44,56 @@ pub fn login(user: Int) -> Message {
 pub fn write(size: Int, offset: Int = 0) -> Message {
   Message { kind: "write", fields: Map.of_pairs([("size", size), ("offset", offset)]) }
 }
+
+// Describes messages in one line, as in "login(1) open write(200,0)".
+pub fn outline(messages: [Message]) -> Text {
+  messages
+    .map(message => {
+      values = message.fields.map((_, value) => "{value}").join(",")
+      if values.is_empty() { message.kind } else { "{message.kind}({values})" }
+    })
+    .join(" ")
+}
+
+// A generated test makes a protocol of any shape from these: three states, and three kinds of
+// message.
+pub type Few = Int where 0 <= it <= 2
+pub data Sketch { arrows: List<(Few, Few, Few)>, first_target: Few, bounds: (Int, Int) }
+
+pub fn Sketch.protocol(self) -> Protocol {
+  var transitions = [Transition { from: "s0", kind: "k1", to: "s{@first_target}" }].list()
+  for (from, kind, to) in @arrows {
+    if not transitions.any(each => each.from == "s{from}" and each.kind == "k{kind}") {
+      transitions.push(Transition { from: "s{from}", kind: "k{kind}", to: "s{to}" })
+    }
+  }
+
+  (a, b) = @bounds
+  wide = Field { name: "n", low: min(a, b), high: max(a, b) }
+  narrow = [Field { name: "n", low: -9, high: -2 }, Field { name: "m", low: 3, high: 300 }].list()
+  kinds = [
+    Kind { name: "k0" },
+    Kind { name: "k1", fields: [wide] },
+    Kind { name: "k2", fields: narrow },
+  ]
+  Protocol.new(["s0", "s1", "s2"], "s0", kinds, transitions)
+}
+
+// A plain model of the spec's rules, which shares no code with the package.
+pub fn obeys(protocol: Protocol, messages: [Message]) -> Bool {
+  var state = protocol.start
+  for message in messages {
+    [taken] = protocol.transitions.filter(each => each.from == state and each.kind == message.kind)
+      else return false
+    [kind] = protocol.kinds.filter(each => each.name == message.kind) else return false
+    if message.fields.size != kind.fields.size { return false }
+    for field in kind.fields {
+      value = message.fields.get(field.name) else return false
+      if value < field.low or value > field.high { return false }
+    }
+
+    state = taken.to
+  }
+
+  true
+}
