@@ -70,7 +70,7 @@ pub fn Protocol.new(
   Protocol { start, kinds, transitions }
 }
 
-pub fn Protocol.fields_of(self, kind: Str) -> [Field] {
+internal fn Protocol.fields_of(self, kind: Str) -> [Field] {
   claim any each in @kinds { each.name == kind and each.fields == result }
 
   at = @kinds.find_where(each => each.name == kind) else panic("the message kind isn't declared")

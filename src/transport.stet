@@ -1,0 +1,69 @@
+// Sends sequences to the target. Nothing else in the package can reach it.
+
+import error
+import io
+import ./paths { Message, Step, is_legal }
+import ./protocol { Protocol }
+
+// What became of one message. A crash's text says how the target died.
+pub type Outcome<Reply> = reply(Reply) | crash(Text)
+
+// The application's way to reach the target. If either action fails, that isn't a crash: the fuzzer
+// stops, and passes the failure on.
+pub data Transport<Session: Owned, Reply: Owned> {
+  // Brings the target to the start state, restarting it if it has crashed. It's called before every
+  // run. What it returns, such as a connection, is dropped when that run ends.
+  open: later fn() -> Session fails error.Error | io.Error,
+
+  send: later fn(edit Session, Message) -> Outcome<Reply> fails error.Error | io.Error,
+}
+
+// The check's judgment of one reply.
+pub type Verdict = accept | reject(Text)
+
+// In both of these, `at` is the position of the message, counting from 0.
+pub data Crash { at: Size, detail: Text }
+pub data Rejection { at: Size, reason: Text }
+
+// What happened when a sequence was sent once.
+pub data Run { crash: Crash?, rejections: List<Rejection> }
+
+// Sends the steps in a new session, until they run out or the target crashes.
+pub fn deliver<Session: Owned, Reply: Owned>(
+  transport: Transport<Session, Reply>,
+  protocol: Protocol,
+  steps: [Step],
+  check: readonly fn(Step, Reply) -> Verdict,
+) -> Run fails error.Error | io.Error {
+  proved require is_legal(protocol, steps)
+
+  // The messages go out in order, with none left out, so what's been sent is always a prefix.
+  claim before send_one(message: sent) {
+    send_one.calls.size < steps.size and sent == steps[send_one.calls.size].message
+  }
+
+  claim if succeeds and result.crash is some(crash) { crash.at < steps.size }
+
+  var session = transport.open(), rejections = List<Rejection>()
+  for at, step in steps {
+    invariant send_one.calls.size == at
+
+    match send_one(transport, edit session, step.message) {
+      :crash(detail) => return Run { crash: Crash { at, detail }, rejections }
+      :reply(reply) => if check(step, reply) is :reject(reason) {
+        rejections.push(Rejection { at, reason })
+      }
+    }
+  }
+
+  Run { crash: none, rejections }
+}
+
+// A claim can't name a stored action, so it names this.
+fn send_one<Session: Owned, Reply: Owned>(
+  transport: Transport<Session, Reply>,
+  edit session: Session,
+  message: Message,
+) -> Outcome<Reply> {
+  transport.send(edit session, message)
+}
