@@ -43,6 +43,9 @@ pub fn deliver<Session: Owned, Reply: Owned>(
   }
 
   claim if succeeds and result.crash is some(crash) { crash.at < steps.size }
+  claim if succeeds {
+    every rejection in result.rejections { rejection.at < steps.size }
+  }
 
   var session = transport.open(), rejections = List<Rejection>()
   for at, step in steps {

@@ -1,0 +1,61 @@
+// Runs sequences against the target, and keeps what has to be remembered from one run to the next.
+
+import ./paths { Message, Step, is_legal }
+import ./protocol { Protocol }
+import ./transport { Crash, Transport, Verdict, deliver }
+
+// A reason that the check gave, and the shortest sequence whose last reply it rejected for that
+// reason.
+pub data BadReply { reason: Text, messages: List<Message> }
+
+pub type Bench<Session: Owned, Reply: Owned> {
+  pub readonly protocol: read Protocol,
+  transport: read Transport<Session, Reply>,
+  pub readonly bad_replies: Map<Text, BadReply> = Map(),
+}
+
+// A sequence that has crashed the target when it was rerun. Only `Bench.reproduce` makes one.
+pub type Reproduced { pub readonly steps: List<Step>, pub readonly detail: Text }
+
+pub fn Bench.new(
+  protocol: Protocol,
+  transport: Transport<Session, Reply>,
+) -> Bench<Session, Reply> {
+  Bench { protocol, transport }
+}
+
+pub fn Bench.run(edit self, steps: [Step], check: fn(Step, Reply) -> Verdict) -> Crash? {
+  proved require is_legal(@protocol, steps)
+  claim if succeeds and result is some(crash) { crash.at < steps.size }
+
+  run = deliver(@transport, @protocol, steps, check)
+  for rejection in run.rejections {
+    (at, reason) = (rejection.at, rejection.reason)
+    if @bad_replies.get(reason) is some(known) and known.messages.size <= at + 1 { continue }
+    @bad_replies[reason] = BadReply { reason, messages: steps[..at + 1].map(step => step.message) }
+  }
+
+  run.crash
+}
+
+// Reruns the part of a sequence that had been sent when it crashed the target.
+pub fn Bench.reproduce(
+  edit self,
+  steps: [Step],
+  crash: Crash,
+  check: fn(Step, Reply) -> Verdict,
+) -> Reproduced? {
+  proved require is_legal(@protocol, steps) and crash.at < steps.size
+  claim if succeeds and result is some(found) {
+    is_legal(@protocol, found.steps) and found.steps.size == crash.at + 1
+  }
+
+  // The very steps that are returned have just crashed the target.
+  claim if succeeds and result is some(found) {
+    any deliver(steps: sent) returned run { sent == found.steps and run.crash is not none }
+  }
+
+  sent = steps[..crash.at + 1]
+  again = try @run(sent, check)
+  Reproduced { steps: sent, detail: again.detail }
+}
