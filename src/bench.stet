@@ -47,7 +47,7 @@ pub fn Bench.reproduce(
 ) -> Reproduced? {
   proved require is_legal(@protocol, steps) and crash.at < steps.size
   claim if succeeds and result is some(found) {
-    is_legal(@protocol, found.steps) and found.steps.size == crash.at + 1
+    is_legal(@protocol, found.steps) and identical(found.steps[..], steps[..crash.at + 1])
   }
 
   // The very steps that are returned have just crashed the target.

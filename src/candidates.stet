@@ -35,6 +35,8 @@ pub fn with_value(
   proved require has_field(protocol, steps[at].message.kind, field)
     and field.low <= value <= field.high
   claim is_legal(protocol, result) and result.size == steps.size
+  claim result[at].message.kind == steps[at].message.kind
+    and result[at].message.fields.get(field.name) == value
 
   var changed = copy steps
   changed[at].message.fields[field.name] = value

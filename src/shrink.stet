@@ -1,8 +1,10 @@
-// Shrinks a sequence that crashes the target, by dropping its messages.
+// Shrinks a sequence that crashes the target, by dropping and simplifying its messages.
 
 import ./bench { Bench, Reproduced }
-import ./candidates { without }
+import ./candidates { has_field, with_value, without }
+import ./mutate { magnitude_bits, simplest_value }
 import ./paths { Step, is_legal }
+import ./protocol { Field }
 import ./transport { Crash, Verdict }
 
 // Returns the smallest sequence that it finds, or none if the original doesn't crash again.
@@ -21,11 +23,19 @@ pub fn shrink<Session: Owned, Reply: Owned>(
   loop {
     invariant is_legal(bench.protocol, best.steps) and best.steps.size <= crash.at + 1
 
-    before = best.steps.size
+    before = bulk(best.steps)
     drop_chunks(edit bench, edit best, check)
     drop_loops(edit bench, edit best, check)
-    if best.steps.size >= before { return best }
+    simplify_fields(edit bench, edit best, check)
+    if bulk(best.steps) >= before { return best }
   }
+}
+
+// Counts the messages and the bits in their values. Only a round that lowers this earns another,
+// since two fields that must stay close to each other could otherwise creep down from 2^63 a few at
+// a time.
+fn bulk(steps: [Step]) -> Int {
+  steps.sum(step => 1 + step.message.fields.values().sum(magnitude_bits))
 }
 
 // Makes the candidate the best sequence if it crashes the target twice in a row. One crash could be
@@ -38,7 +48,9 @@ fn adopt<Session: Owned, Reply: Owned>(
 ) -> Bool {
   proved require is_legal(bench.protocol, candidate)
   claim if succeeds and result {
-    is_legal(bench.protocol, best.steps) and best.steps.size <= candidate.size
+    is_legal(bench.protocol, best.steps)
+      and best.steps.size <= candidate.size
+      and identical(best.steps[..], candidate[..best.steps.size])
   } else {
     identical(best, old best)
   }
@@ -101,4 +113,63 @@ fn drop_loops<Session: Owned, Reply: Owned>(
 // How many of these steps it takes to come back to the state that they began in.
 fn loop_size(steps: [Step]) -> Int? {
   steps.find_where(step => step.to == steps[0].from).map(at => at + 1)
+}
+
+fn simplify_fields<Session: Owned, Reply: Owned>(
+  edit bench: Bench<Session, Reply>,
+  edit best: Reproduced,
+  check: fn(Step, Reply) -> Verdict,
+) {
+  proved require is_legal(bench.protocol, best.steps)
+  claim is_legal(bench.protocol, best.steps) and best.steps.size <= old best.steps.size
+
+  for at in 0..best.steps.size {
+    invariant is_legal(bench.protocol, best.steps) and best.steps.size <= old best.steps.size
+
+    // A simpler value may crash the target sooner, which leaves fewer messages.
+    if at >= best.steps.size { return }
+    kind = copy best.steps[at].message.kind
+    fields = copy bench.protocol.fields_of(kind)
+    for field in fields {
+      invariant is_legal(bench.protocol, best.steps) and best.steps.size <= old best.steps.size
+      invariant at < best.steps.size and best.steps[at].message.kind == kind
+
+      simplify_field(edit bench, edit best, at, field, check)
+      if at >= best.steps.size { return }
+    }
+  }
+}
+
+// Tries the field's simplest value, and then searches by halves between that and the one it has.
+fn simplify_field<Session: Owned, Reply: Owned>(
+  edit bench: Bench<Session, Reply>,
+  edit best: Reproduced,
+  at: Size,
+  field: Field,
+  check: fn(Step, Reply) -> Verdict,
+) {
+  proved require is_legal(bench.protocol, best.steps) and at < best.steps.size
+  proved require has_field(bench.protocol, best.steps[at].message.kind, field)
+  claim is_legal(bench.protocol, best.steps) and best.steps.size <= old best.steps.size
+  claim if at < best.steps.size {
+    best.steps[at].message.kind == (old best).steps[at].message.kind
+  }
+
+  var crashing =
+    best.steps[at].message.fields.get(field.name) else panic("a legal message has its fields")
+  var harmless = simplest_value(field), value = harmless
+  while value != crashing and at < best.steps.size {
+    invariant is_legal(bench.protocol, best.steps) and best.steps.size <= old best.steps.size
+    invariant if at < best.steps.size {
+      best.steps[at].message.kind == (old best).steps[at].message.kind
+    }
+
+    invariant [crashing, harmless, value].all(each => field.low <= each <= field.high)
+
+    candidate = with_value(bench.protocol, best.steps, at, field, value)
+    if adopt(edit bench, edit best, candidate, check) { crashing = value } else { harmless = value }
+
+    // This rounds toward `crashing`, so the search ends when the two are neighbors.
+    value = Int(crashing + (i128(harmless) - crashing) / 2)
+  }
 }

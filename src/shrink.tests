@@ -1,6 +1,7 @@
 import runs
 import ../seqfuzz { Bug, FakeTarget, Trigger, fake_transport }
 import ./paths { Message, trace_path }
+import ./transport { Outcome, Transport }
 import ./protocol { Field, Kind, Protocol, Transition }
 import ./samples { file_server, login, outline, plain, write }
 
@@ -66,4 +67,72 @@ test "a candidate that crashes only once isn't adopted" {
   FakeTarget.spared_runs =
     List.filled_by(1000, run => Size(run)).filter(run => run > 1 and run != lucky_run)
   expect shrunk(file_server(), long_session()) == outline(long_session())
+}
+
+fn crash_on(kind: Str, fields: [Field]) {
+  FakeTarget.bugs = [Bug { detail: "boom", triggers: [Trigger { kind, fields }] }]
+}
+
+test "each value goes as near to zero as the crash and its range allow" {
+  crash_on("write", [
+    Field { name: "size", low: 1000, high: 4096 },
+    Field { name: "offset", low: -500, high: -7 },
+  ])
+  expect shrunk(file_server(), [login(80), plain("open"), write(5), write(4000, -499)])
+    == "login(1) open write(1000,-7)"
+}
+
+test "a simpler value can crash the target sooner" {
+  FakeTarget.bugs = [
+    Bug { detail: "late", triggers: [Trigger { kind: "write" }] },
+    Bug {
+      detail: "early",
+      triggers: [Trigger { kind: "login", fields: [Field { name: "user", low: 1, high: 1 }] }],
+    },
+  ]
+
+  expect shrunk(file_server(), [login(80), plain("open"), write(5)]) == "login(1)"
+}
+
+// One kind of message, with the widest fields that there can be.
+fn wide_protocol(names: [Str]) -> Protocol {
+  fields = names.map(name => Field { name, low: Int.min_value(), high: Int.max_value() })
+  Protocol.new(
+    ["on"],
+    "on",
+    [Kind { name: "set", fields }],
+    [Transition { from: "on", kind: "set", to: "on" }],
+  )
+}
+
+test "the search finds the exact edge of a crash, anywhere in an Int" (edge: Int) {
+  (low, high) = if edge < 0 { (Int.min_value(), edge) } else { (edge, Int.max_value()) }
+  crash_on("set", [Field { name: "a", low, high }])
+  farthest = Message {
+    kind: "set",
+    fields: Map.of_pairs([("a", if edge < 0 { low } else { high })]),
+  }
+
+  expect shrunk(wide_protocol(["a"]), [farthest]) == "set({edge})"
+}
+
+fn crash_if_just_ahead(message: Message) -> Outcome<Int> {
+  [a, b] = message.fields.values() else panic("it has two fields")
+  if 1 <= i128(a) - b <= 9 { :crash("in the window") } else { :reply(0) }
+}
+
+test "two fields that must stay close don't keep it going forever" {
+  protocol = wide_protocol(["a", "b"])
+  steps = trace_path(protocol, [
+    Message { kind: "set", fields: Map.of_pairs([("a", (1 << 62) - 1), ("b", (1 << 62) - 2)]) },
+  ])
+  runs.keeping(() => {
+    transport = Transport<Int, Int> {
+      open: () => 0,
+      send: (edit _, message) => crash_if_just_ahead(message),
+    }
+
+    var bench = Bench.new(protocol, transport)
+    expect shrink(edit bench, steps, Crash { at: 0, detail: "" }, (_, _) => :accept) is not none
+  })
 }
