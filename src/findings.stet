@@ -1,0 +1,52 @@
+// The record of a crash, and the file that it's saved in.
+
+import grants
+import io
+import json { Json }
+import ./paths { Message }
+
+pub type Status =
+  | shrunk  // `messages` crashed the target again when it was rerun.
+  | not_reproduced  // The original didn't crash a second time, so it wasn't shrunk.
+  | unfinished  // The fuzzer stopped before it had finished shrinking. Only a file can say this.
+
+pub data Finding {
+  seed: Int,
+  index: Size,  // Which of the seed's sequences crashed.
+  status: Status,
+  // The smallest sequence known to crash. Unless it's shrunk, that's the original.
+  messages: List<Message>,
+  detail: Text,
+  original: List<Message>,  // The sequence up to the message that first crashed the target.
+  original_detail: Text,
+  file: Text = "",  // Its name in the folder. The file itself leaves this out.
+}
+
+pub Finding is Json {
+  is_saved = true
+  skip file
+}
+
+// Saves a finding under a name that isn't taken, since a file from an earlier run of this seed may
+// be the only record of another crash.
+pub fn save_new(edit finding: Finding, folder: grants.Writable) {
+  claim identical(finding, Finding { ..old finding, file: finding.file })
+
+  stem = "crash-{finding.seed}-{finding.index}"
+  var attempt = 1
+  loop {
+    finding.file = if attempt == 1 { "{stem}.json" } else { "{stem}.{attempt}.json" }
+    folder.save_new(finding.file, contents(finding)) catch io.Error { reason: :exists, .. } {
+      attempt += 1
+      continue
+    }
+
+    return
+  }
+}
+
+pub fn save_again(finding: Finding, folder: grants.Writable) {
+  folder.save(finding.file, contents(finding))
+}
+
+fn contents(finding: Finding) -> Text { json.pretty(json.encode(finding)) + "\n" }
