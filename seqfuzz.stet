@@ -4,10 +4,15 @@
 pub module
 
 import error
+import grants
 import io
+import ./src/bench
+import ./src/campaign
+import ./src/findings
 import ./src/paths
 import ./src/protocol
 import ./src/transport
+import ./src/walk
 
 pub type Field = protocol.Field
 pub type Kind = protocol.Kind
@@ -27,10 +32,39 @@ pub type Run = transport.Run
 pub type Crash = transport.Crash
 pub type Rejection = transport.Rejection
 
+pub type Count = campaign.Count
+pub type Plan = campaign.Plan
+pub type Report = campaign.Report
+pub type Finding = findings.Finding
+pub type Status = findings.Status
+pub type BadReply = bench.BadReply
+
+// Returns the sequence that a fuzzer sends for this plan and index, without sending anything.
+pub fn sequence(protocol: Protocol, plan: Plan, index: Size) -> List<Message> uses nothing {
+  paths.messages_of(walk.walk(protocol, plan.seed, index, plan.length))
+}
+
 // It keeps the transport's actions, so make and use it inside `runs.keeping`.
 pub data Fuzzer<Session: Owned, Reply: Owned> {
   protocol: Protocol,
   transport: Transport<Session, Reply>,
+}
+
+// Sends the plan's sequences. Each that crashes the target is shrunk and saved in the folder, which
+// is made if it's missing. If the transport or the folder fails, so does this, and the crashes that
+// were saved by then stay there.
+pub fn Fuzzer.run(
+  self,
+  plan: Plan,
+  folder: grants.Writable,
+  check: readonly fn(Step, Reply) -> Verdict,
+) -> Report fails error.Error | io.Error uses files, tasks {
+  claim if succeeds {
+    every finding in result.findings { finding.messages.size <= finding.original.size }
+  }
+
+  var test_bench = bench.Bench.new(@protocol, @transport)
+  campaign.run_plan(edit test_bench, plan, folder, check)
 }
 
 // Sends these messages once. If they aren't a legal path, it fails without sending any.

@@ -1,7 +1,10 @@
+import json
 import runs
-import ./src/samples { file_server, login, plain, write }
+import system { FakeDisk }
+import ./src/samples { file_server, login, obeys, outline, plain, write, Few, Sketch }
 
 with seqfuzz
+with Fs, Disk, FileInfo, FileControl = FakeDisk.new()
 
 const big_write = Trigger { kind: "write", fields: [Field { name: "size", low: 1000, high: 4096 }] }
 const overflow = Bug { detail: "overflow", triggers: [big_write, Trigger { kind: "close" }] }
@@ -50,4 +53,108 @@ test "no part of an illegal sequence is sent" {
 test "a target that can't be reached hasn't crashed" {
   FakeTarget.down_from_run = 0
   expect replay([login(1)]) fails error.Error { status: 503, .. }
+}
+
+fn fuzz(plan: Plan, protocol: Protocol = file_server()) -> Report {
+  runs.keeping(
+    () => Fuzzer { protocol, transport: fake_transport() }.run(
+      plan,
+      grants.fake_folder(),
+      expect_ok,
+    )
+  )
+}
+
+fn saved_findings() -> List<Finding> {
+  folder = grants.fake_folder()
+  folder.readable.list_names(".")
+    .map(file => Finding { ..json.decode_strict<Finding>(folder.readable.read(file)), file })
+}
+
+test "a sound target is sent just the seed's sequences, and nothing is saved" {
+  plan = Plan { seed: 3, sequences: 20 }
+  expect fuzz(plan) == Report { findings: [], bad_replies: [] }
+  expect FakeTarget.runs == List.filled_by(20, index => sequence(file_server(), plan, index))
+  expect saved_findings().is_empty()
+}
+
+test "each crash is shrunk and saved" {
+  FakeTarget.bugs = [overflow]
+  plan = Plan { seed: 3, sequences: 30 }
+  report = fuzz(plan)
+  crashing = List
+    .filled_by(30, index => index)
+    .filter(index => replay(sequence(file_server(), plan, index)).crash is not none)
+  expect crashing.size >= 5 and report.findings.map(finding => Int(finding.index)) == crashing
+  expect saved_findings().sorted_by(finding => finding.index) == report.findings
+  for finding in report.findings {
+    expect finding.status == :shrunk and finding.detail == "overflow"
+    expect outline(finding.messages) == "login(1) open write(1000,0) close"
+    expect finding.original == sequence(file_server(), plan, finding.index)[..finding.original.size]
+  }
+}
+
+test "a crash that shrinks into another keeps its own sequence and detail" {
+  lowest_user = Trigger { kind: "login", fields: [Field { name: "user", low: 1, high: 1 }] }
+  FakeTarget.bugs = [overflow, Bug { detail: "root", triggers: [lowest_user] }]
+  report = fuzz(Plan { seed: 3, sequences: 30 })
+  finding = report.findings.first_where(each => each.original_detail == "overflow")
+    else panic("none overflowed")
+  expect finding.detail == "root" and finding.messages == [login(1)]
+  expect replay(finding.original).crash?.detail == "overflow"
+}
+
+test "a crash that doesn't happen again is saved whole, and says so" {
+  FakeTarget.bugs = [Bug { detail: "boom", triggers: [Trigger { kind: "write" }] }]
+  FakeTarget.spared_runs = [1]
+  [finding] = fuzz(Plan { seed: 1, sequences: 1 }).findings else panic("it should crash once")
+  expect finding.status == :not_reproduced and finding.messages == FakeTarget.runs[0]
+  expect saved_findings() == [finding]
+}
+
+test "a crash isn't lost when the target goes down while it's being shrunk" {
+  FakeTarget.bugs = [Bug { detail: "boom", triggers: [Trigger { kind: "write" }] }]
+  FakeTarget.down_from_run = each(1..5)
+  expect fuzz(Plan { seed: 1, sequences: 1 }) fails error.Error { status: 503, .. }
+  [finding] = saved_findings() else panic("one crash should be saved")
+  expect finding.status == :unfinished and finding.messages == FakeTarget.runs[0]
+}
+
+test "each reason for rejecting a reply is reported once, with its shortest sequence" {
+  FakeTarget.replies["ping"] = "eh"
+  report = fuzz(Plan { seed: 3 })
+  expect report.findings.is_empty()
+  expect report.bad_replies
+      .map(bad => "{bad.reason}: {bad.messages.map(each => each.kind).join(" ")}")
+      .sorted()
+    == ["eh in open: login open ping", "eh in ready: login ping"]
+}
+
+test "the rules hold for any protocol and any bug" (
+  sketch: Sketch,
+  seed: Int,
+  triggers: [(Few, Bool); 2],
+) {
+  protocol = sketch.protocol()
+  large = [Field { name: "n", low: -4, high: Int.max_value() }].list()
+  FakeTarget.bugs = [
+    Bug {
+      detail: "boom",
+      triggers: triggers.map(((kind, is_picky)) => Trigger {
+        kind: "k{kind}",
+        fields: if is_picky { large } else { [] },
+      }),
+    },
+  ]
+  report = fuzz(Plan { seed, sequences: 2, length: 10 }, protocol)
+  sent = FakeTarget.runs
+  expect sent.all(run => obeys(protocol, run))
+  for finding in report.findings {
+    expect finding.status == :shrunk and finding.messages.size <= finding.original.size
+    expect sent.count(run => run == finding.messages) >= 2
+    run = runs.keeping(
+      () => Fuzzer { protocol, transport: fake_transport() }.replay(finding.messages, expect_ok)
+    )
+    expect run.crash?.at == finding.messages.size - 1
+  }
 }

@@ -1,6 +1,6 @@
 // Runs sequences against the target, and keeps what has to be remembered from one run to the next.
 
-import ./paths { Message, Step, is_legal }
+import ./paths { Message, Step, is_legal, messages_of }
 import ./protocol { Protocol }
 import ./transport { Crash, Transport, Verdict, deliver }
 
@@ -32,7 +32,7 @@ pub fn Bench.run(edit self, steps: [Step], check: fn(Step, Reply) -> Verdict) ->
   for rejection in run.rejections {
     (at, reason) = (rejection.at, rejection.reason)
     if @bad_replies.get(reason) is some(known) and known.messages.size <= at + 1 { continue }
-    @bad_replies[reason] = BadReply { reason, messages: steps[..at + 1].map(step => step.message) }
+    @bad_replies[reason] = BadReply { reason, messages: messages_of(steps[..at + 1]) }
   }
 
   run.crash
