@@ -1,6 +1,8 @@
 import json
 import runs
+import sim
 import system { FakeDisk }
+import tasks
 import ./src/samples { file_server, login, obeys, outline, plain, write, Few, Sketch }
 
 with seqfuzz
@@ -65,9 +67,11 @@ fn fuzz(plan: Plan, protocol: Protocol = file_server()) -> Report {
   )
 }
 
+// A power cut can leave behind the temporary file of a save, which isn't a finding.
 fn saved_findings() -> List<Finding> {
   folder = grants.fake_folder()
   folder.readable.list_names(".")
+    .filter(file => not file.ends_with(".saving~"))
     .map(file => Finding { ..json.decode_strict<Finding>(folder.readable.read(file)), file })
 }
 
@@ -157,4 +161,49 @@ test "the rules hold for any protocol and any bug" (
     )
     expect run.crash?.at == finding.messages.size - 1
   }
+}
+
+// A careless transport, which takes an interrupted wait for the target's silence.
+fn send_slowly(edit session: FakeSession, message: Message) -> Outcome<Text> {
+  _ = tasks.sleep(1s)
+  if tasks.is_canceled() { :crash("silence") } else { FakeTarget.send(edit session, message) }
+}
+
+fn fuzz_slowly(plan: Plan) -> Report {
+  runs.keeping(() => {
+    transport = Transport<FakeSession, Text> { open: () => FakeTarget.open(), send: send_slowly }
+    Fuzzer { protocol: file_server(), transport }.run(plan, grants.fake_folder(), expect_ok)
+  })
+}
+
+test "a cancel is never saved as a crash" {
+  FakeTarget.bugs = [overflow]
+  limit = Duration.from_seconds(each(5, 60, 300, 1500))
+  expect tasks.within(limit, () => fuzz_slowly(Plan { seed: 3 })) fails io.Error {
+    reason: :canceled,
+    ..,
+  }
+
+  expect saved_findings().all(finding => finding.detail == "overflow")
+}
+
+test "fuzzers that share a folder and a seed keep all of their crashes" {
+  FakeTarget.bugs = [overflow]
+  reports = tasks.map_index(3, _ => fuzz_slowly(Plan { seed: 3, sequences: 10 }))
+  findings = reports.flat_map(report => report.findings)
+  expect findings.size >= 3 and reports.all(report => report.findings.size * 3 == findings.size)
+  expect saved_findings().sorted_by(each => each.file) == findings.sorted_by(each => each.file)
+}
+
+test "whatever fails, a crash that was reported is on the disk, and each file holds a real one" {
+  FakeTarget.bugs = [Bug { detail: "boom", triggers: [Trigger { kind: "write" }] }]
+  var reported = List<Finding>()
+  simulate(() => {
+    reported = fuzz(Plan { seed: 1, sequences: 2, length: 6 }).findings catch _ { [] }
+  })
+
+  Disk.restart(Sim.below(9))
+  saved = saved_findings()
+  expect reported.all(finding => saved.has(finding))
+  expect saved.all(finding => replay(finding.messages).crash is not none)
 }

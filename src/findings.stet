@@ -3,6 +3,7 @@
 import grants
 import io
 import json { Json }
+import tasks
 import ./paths { Message }
 
 pub type Status =
@@ -36,7 +37,10 @@ pub fn save_new(edit finding: Finding, folder: grants.Writable) {
   var attempt = 1
   loop {
     finding.file = if attempt == 1 { "{stem}.json" } else { "{stem}.{attempt}.json" }
-    folder.save_new(finding.file, contents(finding)) catch io.Error { reason: :exists, .. } {
+
+    // `busy` means that another fuzzer is taking this name right now.
+    folder.save_new(finding.file, contents(finding)) catch io.Error { reason: :exists
+        | :busy, .. } {
       attempt += 1
       continue
     }
@@ -46,7 +50,15 @@ pub fn save_new(edit finding: Finding, folder: grants.Writable) {
 }
 
 pub fn save_again(finding: Finding, folder: grants.Writable) {
-  folder.save(finding.file, contents(finding))
+  loop {
+    // Another fuzzer may be trying this name, and will let go of it on finding that it's taken.
+    folder.save(finding.file, contents(finding)) catch io.Error { reason: :busy, .. } {
+      _ = tasks.sleep(10ms)  // If this is canceled, the next save fails and says so.
+      continue
+    }
+
+    return
+  }
 }
 
 fn contents(finding: Finding) -> Text { json.pretty(json.encode(finding)) + "\n" }

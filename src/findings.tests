@@ -35,3 +35,16 @@ test "a finding only ever replaces its own file" {
   expect saved("crash--7-3.json") == found("first")
   expect saved("crash--7-3.2.json") == Finding { ..found("second"), status: :shrunk }
 }
+
+test "saves that overlap in any way each get a file of their own" {
+  gap = Duration.from_ms(each(0..40))
+  findings = tasks.map_index(3, turn => {
+    _ = tasks.sleep(gap * turn)
+    var finding = found("{turn}")
+    save_new(edit finding, grants.fake_folder())
+    save_again(finding, grants.fake_folder())
+    finding
+  })
+
+  for turn, finding in findings { expect saved(finding.file) == found("{turn}") }
+}

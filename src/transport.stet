@@ -42,7 +42,17 @@ pub fn deliver<Session: Owned, Reply: Owned>(
     send_one.calls.size < steps.size and sent == steps[send_one.calls.size].message
   }
 
-  claim if succeeds and result.crash is some(crash) { crash.at < steps.size }
+  // A run only ends early at a crash, and it only reports one that the transport did.
+  claim if succeeds {
+    if result.crash is some(crash) {
+      crash.at < steps.size
+        and send_one.calls.size == crash.at + 1
+        and any send_one<Session, Reply> returned outcome { outcome is :crash(_) }
+    } else {
+      send_one.calls.size == steps.size
+    }
+  }
+
   claim if succeeds {
     every rejection in result.rejections { rejection.at < steps.size }
   }
