@@ -1,0 +1,16 @@
+import seqfuzz { Bug, FakeTarget, Trigger, fake_transport }
+import system { FakeDisk }
+
+with seqfuzz
+with Fs, Disk, FileInfo, FileControl = FakeDisk.new()
+
+test "the declaration reaches a close after a large write" {
+  large_write = Trigger { kind: "write", fields: [Field { name: "size", low: 900, high: 1000 }] }
+  FakeTarget.bugs = [Bug { detail: "overflow", triggers: [large_write, Trigger { kind: "close" }] }]
+  report = runs.keeping(() => {
+    fuzzer = Fuzzer { protocol: file_protocol(), transport: fake_transport() }
+    fuzzer.run(Plan { seed: 1, sequences: 10 }, grants.fake_folder(), check_reply)
+  })
+
+  expect report.findings[0].messages.map(request_line) == ["login", "open", "write 900", "close"]
+}
