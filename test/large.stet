@@ -1,0 +1,59 @@
+// Fuzzes at sizes that the other tests are too slow for.
+
+import grants
+import io
+import runs
+import seqfuzz {
+  Field, Fuzzer, Kind, Message, Outcome, Plan, Protocol, Report, Transition, Transport,
+}
+
+const kind_count = 10
+
+// Every kind of message is legal in every state, and moves that many states around a ring.
+fn ring(state_count: Size) -> Protocol {
+  states = List.filled_by(state_count, state => "s{state}")
+  fields = [Field { name: "n", low: Int.min_value(), high: Int.max_value() }].list()
+  kinds = List.filled_by(kind_count, kind => Kind { name: "k{kind}", fields })
+  transitions = List.filled_by(state_count * kind_count, at => {
+    (state, kind) = (at / kind_count, at % kind_count)
+    Transition { from: states[state], kind: "k{kind}", to: states[(state + kind) % state_count] }
+  })
+
+  Protocol.new(states, "s0", kinds, transitions)
+}
+
+// The target crashes once it has had this many messages with a positive value.
+fn send(edit count: Int, message: Message, capacity: Int) -> Outcome<Int> {
+  if message.fields.get("n") is some(n) and n > 0 { count += 1 }
+  if count == capacity { :crash("full") } else { :reply(count) }
+}
+
+fn fuzz(protocol: Protocol, plan: Plan, capacity: Int) -> Report {
+  runs.keeping(() => {
+    transport = Transport<Int, Int> {
+      open: () => 0,
+      send: (edit count, message) => send(edit count, message, capacity),
+    }
+
+    Fuzzer { protocol, transport }.run(plan, grants.writable("tmp/large"), (_, _) => :accept)
+  })
+}
+
+fn expect_shrunk_to(capacity: Int, report: Report) {
+  [finding] = report.findings else panic("the sequence should crash")
+  if finding.messages.size != capacity or finding.messages.any(each => each.fields.get("n") != 1) {
+    panic("it should shrink to just enough messages, each with the value 1")
+  }
+}
+
+fn main() {
+  protocol = ring(100)
+
+  // A million messages that crash nothing.
+  quiet = fuzz(protocol, Plan { seed: 1, sequences: 1000, length: 1000 }, 1001)
+  if not quiet.findings.is_empty() { panic("nothing should crash") }
+
+  // A crash that needs hundreds of messages.
+  expect_shrunk_to(200, fuzz(protocol, Plan { seed: 1, sequences: 1, length: 100_000 }, 200))
+  io.remove_tree("tmp/large")
+}
