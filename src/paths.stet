@@ -1,8 +1,18 @@
 // Messages, and what it means for a sequence of them to be a legal path through a protocol.
 
+import json { Json }
 import ./protocol { Field, Protocol }
 
 pub data Message { kind: Text, fields: Map<Text, Int> = Map() }
+
+pub Message is Json
+
+Message is Shown {
+  fn text(self) -> Text {
+    if @fields.is_empty() { return @kind }
+    "{@kind}({@fields.map((name, value) => "{name}={value}").join(", ")})"
+  }
+}
 
 // A message, with the states that the protocol is in before and after it.
 pub data Step { from: Text, message: Message, to: Text }

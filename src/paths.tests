@@ -35,3 +35,5 @@ test "a message needs just its declared fields, in their ranges" {
     Message { ..login(1), kind: "ping" },
   ]) fails IllegalMessage { at: 1, reason: :unknown_field("user") }
 }
+
+expect "{[plain("open"), write(9, -3)].list()}" == "[open, write(size=9, offset=-3)]"
