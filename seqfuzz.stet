@@ -59,6 +59,8 @@ pub fn Fuzzer.run(
   folder: grants.Writable,
   check: readonly fn(Step, Reply) -> Verdict,
 ) -> Report fails error.Error | io.Error uses files, tasks {
+  // `deliver` only takes legal sequences, and this says whose rules they're legal by.
+  claim before transport.deliver(protocol: followed) { identical(followed, @protocol) }
   claim if succeeds {
     every finding in result.findings { finding.messages.size <= finding.original.size }
   }
@@ -70,5 +72,7 @@ pub fn Fuzzer.run(
 // Sends these messages once. If they aren't a legal path, it fails without sending any.
 pub fn Fuzzer.replay(self, messages: [Message], check: readonly fn(Step, Reply) -> Verdict) -> Run
     fails IllegalMessage | error.Error | io.Error uses tasks {
+  claim before transport.deliver(protocol: followed) { identical(followed, @protocol) }
+
   transport.deliver(@transport, @protocol, paths.trace_path(@protocol, messages), check)
 }
