@@ -14,3 +14,11 @@
 4. A sequence that's called shrunk has crashed my target again when it was rerun.
 5. The same seed gives me the same sequences.
 6. A crash that was found isn't lost, and a failure of my transport is never called a crash.
+
+## Other rules
+- A state has at most one transition for each kind of message, and the start state has at least one. A state that can't be reached is allowed, and is never visited.
+- Fields with the same name share their earlier values, even across kinds of message, so that a later message often repeats an id.
+- The fuzzer goes on after a crash, and doesn't merge findings that shrink to the same sequence.
+- A saved finding is never replaced by another. If its name is taken, it gets `crash-SEED-INDEX.2.json`, and so on.
+- Bad replies include those seen while shrinking. They aren't shrunk or saved, so they're lost if the fuzzer fails.
+- Fields are simplified one at a time, so two that have to be equal keep the value that they had.

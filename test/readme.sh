@@ -1,0 +1,26 @@
+#!/bin/sh
+# Builds README.md's first example in a project that adds this package, as a user's would. Then it
+# gives that example a check that writes a file, which mustn't build.
+set -e
+package=$PWD
+work=$(mktemp -d)
+trap 'rm -rf "$work"' EXIT
+cd "$work"
+
+mkdir src
+head -n 1 "$package/package.stet" > package.stet
+stet add "$package" acme/seqfuzz
+echo "  may use files, tasks" >> package.stet
+awk '/^```$/ { exit } is_code { print } /^```stet/ { is_code = 1 }' "$package/README.md" > src/main.stet
+
+stet build src/main.stet -o lamp
+./lamp > printed
+test -s printed
+test "$(grep -c 'shrunk: .*toggle.*dim.*201.*toggle' printed)" -eq "$(wc -l < printed)"
+test "$(ls crashes | wc -l)" -eq "$(wc -l < printed)"
+
+awk 'NR == 1 { print "import io" } { print } /^fn check/ { print "  io.save(\"seen\", reply) catch _ {}" }' \
+  src/main.stet > meddling
+mv meddling src/main.stet
+if stet build src/main.stet -o lamp > refusal 2>&1; then exit 1; fi
+grep effect-not-allowed refusal
