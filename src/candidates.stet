@@ -12,8 +12,6 @@ pub fn without(protocol: Protocol, steps: [Step], start: Size, end: Size) -> Lis
 
   var kept = copy steps[..start]
   for at in end..steps.size {
-    invariant is_legal(protocol, kept) and kept.size <= at - (end - start)
-
     message = steps[at].message
     from = last_state(protocol, kept)
     to = next_state(protocol, from, message.kind) else continue

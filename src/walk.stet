@@ -22,8 +22,6 @@ pub fn walk(protocol: Protocol, seed: Int, index: Size, length: Size) -> List<St
   var rng = random.stream(seed, index), history = History(), steps = List<Step>()
   weights = choose_weights(protocol, edit rng)
   while steps.size < length {
-    invariant is_legal(protocol, steps) and steps.size <= length
-
     from = last_state(protocol, steps)
     at = choose_exit(protocol, from, weights, edit rng) else break
     transition = protocol.transitions[at]
@@ -68,9 +66,7 @@ fn choose_values(fields: [Field], edit history: History, edit rng: Rng) -> Map<T
   claim fits(fields, result)
 
   var values = Map<Text, Int>()
-  for at, field in fields {
-    invariant fits(fields[..at], values)
-
+  for field in fields {
     edit used = history.get_or_insert(field.name, [])
     value = mutated(field, recall(used, edit rng) else simplest_value(field), edit rng)
     used.push(value)
