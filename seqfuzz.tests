@@ -134,6 +134,14 @@ test "each reason for rejecting a reply is reported once, with its shortest sequ
     == ["eh in open: login open ping", "eh in ready: login ping"]
 }
 
+test "replies are judged while a crash is being shrunk, too" {
+  FakeTarget.bugs = [overflow]
+  FakeTarget.replies["write"] = "eh"
+  [bad] = fuzz(Plan { seed: 3, sequences: 1 }).bad_replies else panic("there's one reason")
+  expect bad.messages.map(message => message.kind) == ["login", "open", "write"]
+  expect FakeTarget.runs[0][..3] != bad.messages
+}
+
 test "the rules hold for any protocol and any bug" (
   sketch: Sketch,
   seed: Int,
