@@ -9,9 +9,16 @@ pub data Trigger { kind: Text, fields: List<Field> = [] }
 // between them.
 pub data Bug { detail: Text, triggers: List<Trigger> }
 
+// The two types of failure that a transport's actions can have.
+pub type Failure = error(error.Error) | io(io.Error)
+
+// One action of the transport fails, and the rest work. It's the `send` of this run's message at
+// `at`, which never reaches the target, or the run's `open` if `at` is none.
+pub data Fault { run: Size, at: Size?, failure: Failure }
+
 pub port FakeTarget {
-  open() -> FakeSession fails error.Error
-  send(edit session: FakeSession, message: Message) -> Outcome<Text>
+  open() -> FakeSession fails error.Error | io.Error
+  send(edit session: FakeSession, message: Message) -> Outcome<Text> fails error.Error | io.Error
 }
 
 // `matched` counts, for each bug, the triggers that this run has matched.
@@ -23,12 +30,14 @@ pub shared data ScriptedTarget {
   replies: Map<Text, Text> = Map(),  // By the message's kind. Any other kind gets "ok".
   spared_runs: List<Size> = [],      // It doesn't crash in these, as a flaky target might not.
   down_from_run: Size? = none,       // From this run on, it can't be opened.
+  fault: Fault? = none,              // It happens once, and this is none again afterward.
   runs: List<List<Message>> = [],    // All that it has been sent.
 }
 
 pub ScriptedTarget is FakeTarget {
-  fn open(edit self) -> FakeSession fails error.Error {
+  fn open(edit self) -> FakeSession fails error.Error | io.Error {
     run = @runs.size
+    @fail_if_due(run, none)
     if @down_from_run is some(first) and run >= first {
       fail error.unavailable("the target is down")
     }
@@ -37,7 +46,9 @@ pub ScriptedTarget is FakeTarget {
     FakeSession { run, matched: List.filled(@bugs.size, Size(0)) }
   }
 
-  fn send(edit self, edit session: FakeSession, message: Message) -> Outcome<Text> {
+  fn send(edit self, edit session: FakeSession, message: Message) -> Outcome<Text>
+      fails error.Error | io.Error {
+    @fail_if_due(session.run, @runs[session.run].size)
     @runs[session.run].push(message)
     for at, bug in @bugs {
       edit matched = session.matched[at]
@@ -48,6 +59,16 @@ pub ScriptedTarget is FakeTarget {
     }
 
     :reply(@replies.get(message.kind) else "ok")
+  }
+}
+
+fn ScriptedTarget.fail_if_due(edit self, run: Size, at: Size?) fails error.Error | io.Error {
+  fault = @fault else return
+  if fault.run != run or fault.at != at { return }
+  @fault = none
+  match fault.failure {
+    :error(reason) => fail reason
+    :io(reason) => fail reason
   }
 }
 

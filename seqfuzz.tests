@@ -57,6 +57,25 @@ test "a target that can't be reached hasn't crashed" {
   expect replay([login(1)]) fails error.Error { status: 503, .. }
 }
 
+fn any_failure() -> Failure {
+  each(
+    Failure.error(error.unavailable("the link is down")),
+    Failure.io(io.Error { path: "adapter", reason: :missing }),
+  )
+}
+
+test "a replay passes on a failure of any send, and sends nothing more" {
+  messages = [login(1), plain("open"), write(5)].list()
+  (at, failure) = (each(0..3), any_failure())
+  FakeTarget.fault = Fault { run: 0, at, failure }
+  match failure {
+    :error(_) => expect replay(messages) fails error.Error { status: 503, .. }
+    :io(_) => expect replay(messages) fails io.Error { path: "adapter", .. }
+  }
+
+  expect FakeTarget.runs == [messages[..at].list()]
+}
+
 fn fuzz(plan: Plan, protocol: Protocol = file_server()) -> Report {
   runs.keeping(
     () => Fuzzer { protocol, transport: fake_transport() }.run(
@@ -122,6 +141,63 @@ test "a crash isn't lost when the target goes down while it's being shrunk" {
   expect fuzz(Plan { seed: 1, sequences: 1 }) fails error.Error { status: 503, .. }
   [finding] = saved_findings() else panic("one crash should be saved")
   expect finding.status == :unfinished and finding.messages == FakeTarget.runs[0]
+}
+
+// Returns every action that the transport has been asked for, as a run and a position in it.
+fn actions_so_far() -> List<(Size, Size?)> {
+  var actions = List<(Size, Size?)>()
+  for run, messages in FakeTarget.runs {
+    actions.push((run, none))
+    for at in 0..messages.size { actions.push((run, at)) }
+  }
+
+  actions
+}
+
+fn start_afresh() {
+  FakeTarget.runs = []
+  folder = grants.fake_folder()
+  for file in folder.readable.list_names(".") { folder.remove(file) }
+}
+
+// Returns how many runs it takes to get through the plan's first few sequences.
+fn runs_for(plan: Plan, sequences: Size) -> Size {
+  start_afresh()
+  if sequences > 0 { _ = fuzz(Plan { ..plan, sequences }) }
+  FakeTarget.runs.size
+}
+
+test "wherever the transport fails, the fuzzer stops with that failure and just the real crashes" {
+  FakeTarget.bugs = [Bug { detail: "boom", triggers: [Trigger { kind: "write" }] }]
+  (plan, failure) = (Plan { seed: 5, sequences: 3, length: 5 }, any_failure())
+  first_runs = List.filled_by(plan.sequences + 1, index => runs_for(plan, index))
+  start_afresh()
+  all_findings = fuzz(plan).findings
+  all_runs = FakeTarget.runs
+  expect all_findings.size == 2
+
+  for (run, at) in actions_so_far() {
+    start_afresh()
+    FakeTarget.fault = Fault { run, at, failure }
+    match failure {
+      :error(_) => expect fuzz(plan) fails error.Error { status: 503, .. }
+      :io(_) => expect fuzz(plan) fails io.Error { path: "adapter", .. }
+    }
+
+    var sent = all_runs[..run].list()
+    if at is some(count) { sent.push(all_runs[run][..count].list()) }
+    expect FakeTarget.runs == sent
+
+    // A crash that had happened by then is saved, even if it was still being shrunk.
+    expect saved_findings().sorted_by(finding => finding.index)
+      == all_findings
+        .filter(finding => first_runs[finding.index] < run)
+        .map(finding => if first_runs[finding.index + 1] <= run {
+          finding
+        } else {
+          Finding { ..finding, status: :unfinished, messages: finding.original }
+        })
+  }
 }
 
 test "each reason for rejecting a reply is reported once, with its shortest sequence" {
