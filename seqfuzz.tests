@@ -253,10 +253,14 @@ fn send_slowly(edit session: FakeSession, message: Message) -> Outcome<Text> {
   if tasks.is_canceled() { :crash("silence") } else { FakeTarget.send(edit session, message) }
 }
 
+fn slow_transport() -> Transport<FakeSession, Text> {
+  Transport { open: () => FakeTarget.open(), send: send_slowly }
+}
+
 fn fuzz_slowly(plan: Plan) -> Report {
   runs.keeping(() => {
-    transport = Transport<FakeSession, Text> { open: () => FakeTarget.open(), send: send_slowly }
-    Fuzzer { protocol: file_server(), transport }.run(plan, grants.fake_folder(), expect_ok)
+    fuzzer = Fuzzer { protocol: file_server(), transport: slow_transport() }
+    fuzzer.run(plan, grants.fake_folder(), expect_ok)
   })
 }
 
@@ -269,6 +273,32 @@ test "a cancel is never saved as a crash" {
   }
 
   expect saved_findings().all(finding => finding.detail == "overflow")
+}
+
+test "a cancel is never reported as a crash by a replay" {
+  runs.keeping(() => {
+    fuzzer = Fuzzer { protocol: file_server(), transport: slow_transport() }
+    messages = [login(1), plain("ping")]
+    expect tasks.within(1500ms, () => fuzzer.replay(messages, expect_ok)) fails io.Error {
+      reason: :canceled,
+      ..,
+    }
+  })
+}
+
+test "a crash isn't lost to a cancel that comes while it's being saved" {
+  FakeTarget.bugs = [Bug { detail: "boom", triggers: [Trigger { kind: "login" }] }]
+
+  // The target crashes after a second, and a save takes some tens of milliseconds.
+  limit = 1s + Duration.from_ms(each(0..100))
+  expect tasks.within(limit, () => fuzz_slowly(Plan { seed: 1 })) fails io.Error {
+    reason: :canceled,
+    ..,
+  }
+
+  has_crashed = not FakeTarget.runs[0].is_empty()
+  expect saved_findings().map(finding => finding.detail).join(" ")
+    == if has_crashed { "boom" } else { "" }
 }
 
 test "fuzzers that share a folder and a seed keep all of their crashes" {

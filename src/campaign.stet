@@ -35,8 +35,9 @@ pub fn run_plan<Session: Owned, Reply: Owned>(
     crash = bench.run(steps, check) else continue
     var finding = first_record(plan.seed, index, steps, crash)
 
-    // It's saved before it's shrunk, since the target may never come back from this crash.
-    save_new(edit finding, folder)
+    // It's saved before it's shrunk, since the target may never come back from this crash. A cancel
+    // has to wait for that save.
+    as_cleanup(() => save_new(edit finding, folder))
     if shrink(edit bench, steps, crash, check) is some(best) {
       finding = Finding {
         ..finding,

@@ -2,6 +2,7 @@
 
 import error
 import io
+import tasks
 import ./paths { Message, Step, is_legal }
 import ./protocol { Protocol }
 
@@ -62,7 +63,11 @@ pub fn deliver<Session: Owned, Reply: Owned>(
     invariant send_one.calls.size == at
 
     match send_one(transport, edit session, step.message) {
-      :crash(detail) => return Run { crash: Crash { at, detail }, rejections }
+      :crash(detail) => {
+        // A cancel ends the transport's waits, which looks to it like the target's silence.
+        if tasks.is_canceled() { fail io.Error { path: "the target", reason: :canceled } }
+        return Run { crash: Crash { at, detail }, rejections }
+      }
       :reply(reply) => if check(step, reply) is :reject(reason) {
         rejections.push(Rejection { at, reason })
       }
