@@ -61,6 +61,11 @@ pub fn Fuzzer.run(
 ) -> Report fails error.Error | io.Error uses files, tasks {
   // `deliver` only takes legal sequences, and this says whose rules they're legal by.
   claim before transport.deliver(protocol: followed) { identical(followed, @protocol) }
+  claim never uses transport.send_one except [transport.deliver]
+
+  // If the transport fails, so does this.
+  claim if succeeds { transport.deliver never failed }
+
   claim if succeeds {
     every finding in result.findings { finding.messages.size <= finding.original.size }
   }
@@ -73,6 +78,12 @@ pub fn Fuzzer.run(
 pub fn Fuzzer.replay(self, messages: [Message], check: readonly fn(Step, Reply) -> Verdict) -> Run
     fails IllegalMessage | error.Error | io.Error uses tasks {
   claim before transport.deliver(protocol: followed) { identical(followed, @protocol) }
+  claim never uses transport.send_one except [transport.deliver]
+
+  // It makes one run, of these very messages, and returns what happened in it.
+  claim transport.deliver.calls.size <= 1
+  claim before transport.deliver(steps: sent) { paths.carries(sent, messages) }
+  claim if succeeds { transport.deliver returned result }
 
   transport.deliver(@transport, @protocol, paths.trace_path(@protocol, messages), check)
 }

@@ -5,7 +5,7 @@ import ./bench { BadReply, Bench }
 import ./findings { Finding, save_again, save_new }
 import ./paths { Step, messages_of }
 import ./shrink { shrink }
-import ./transport { Crash, Verdict }
+import ./transport { Crash, Verdict, deliver }
 import ./walk { walk }
 
 // It can't be 0, since a plan that sends nothing would always pass.
@@ -24,6 +24,7 @@ pub fn run_plan<Session: Owned, Reply: Owned>(
   folder: grants.Writable,
   check: fn(Step, Reply) -> Verdict,
 ) -> Report {
+  claim if succeeds { deliver never failed }
   claim if succeeds {
     every finding in result.findings { finding.messages.size <= finding.original.size }
   }

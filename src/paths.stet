@@ -52,6 +52,10 @@ pub spec fn fits(fields: [Field], values: Map<Text, Int>) -> Bool {
     }
 }
 
+pub spec fn carries(steps: [Step], messages: [Message]) -> Bool {
+  steps.size == messages.size and every i, step in steps { step.message == messages[i] }
+}
+
 pub proof fn prefixes_are_legal(protocol: Protocol, steps: [Step], size: Size) {
   require is_legal(protocol, steps), size <= steps.size
   claim is_legal(protocol, steps[..size])
@@ -79,10 +83,7 @@ IllegalMessage is Shown {
 
 // Follows messages from the start state, and fails at the first that the protocol doesn't allow.
 pub fn trace_path(protocol: Protocol, messages: [Message]) -> List<Step> fails IllegalMessage {
-  claim if succeeds { is_legal(protocol, result) and result.size == messages.size }
-  claim if succeeds {
-    every i, step in result { step.message == messages[i] }
-  }
+  claim if succeeds { is_legal(protocol, result) and carries(result, messages) }
 
   var steps = List<Step>()
   for at, message in messages {

@@ -5,7 +5,7 @@ import ./candidates { has_field, with_value, without }
 import ./mutate { magnitude_bits, simplest_value }
 import ./paths { Step, is_legal }
 import ./protocol { Field }
-import ./transport { Crash, Verdict }
+import ./transport { Crash, Verdict, deliver }
 
 // Returns the smallest sequence that it finds, or none if the original doesn't crash again.
 pub fn shrink<Session: Owned, Reply: Owned>(
@@ -15,6 +15,7 @@ pub fn shrink<Session: Owned, Reply: Owned>(
   check: fn(Step, Reply) -> Verdict,
 ) -> Reproduced? {
   proved require is_legal(bench.protocol, original) and crash.at < original.size
+  claim if succeeds { deliver never failed }
   claim if succeeds and result is some(best) {
     is_legal(bench.protocol, best.steps) and best.steps.size <= crash.at + 1
   }
@@ -47,6 +48,7 @@ fn adopt<Session: Owned, Reply: Owned>(
   check: fn(Step, Reply) -> Verdict,
 ) -> Bool {
   proved require is_legal(bench.protocol, candidate)
+  claim if succeeds { deliver never failed }
   claim if succeeds and result {
     is_legal(bench.protocol, best.steps)
       and best.steps.size <= candidate.size
@@ -68,6 +70,7 @@ fn drop_chunks<Session: Owned, Reply: Owned>(
   check: fn(Step, Reply) -> Verdict,
 ) {
   proved require is_legal(bench.protocol, best.steps)
+  claim if succeeds { deliver never failed }
   claim is_legal(bench.protocol, best.steps) and best.steps.size <= old best.steps.size
 
   for power in reverse 0..best.steps.size.bit_width() {
@@ -94,6 +97,7 @@ fn drop_loops<Session: Owned, Reply: Owned>(
   check: fn(Step, Reply) -> Verdict,
 ) {
   proved require is_legal(bench.protocol, best.steps)
+  claim if succeeds { deliver never failed }
   claim is_legal(bench.protocol, best.steps) and best.steps.size <= old best.steps.size
 
   var start = 0
@@ -121,6 +125,7 @@ fn simplify_fields<Session: Owned, Reply: Owned>(
   check: fn(Step, Reply) -> Verdict,
 ) {
   proved require is_legal(bench.protocol, best.steps)
+  claim if succeeds { deliver never failed }
   claim is_legal(bench.protocol, best.steps) and best.steps.size <= old best.steps.size
 
   for at in 0..best.steps.size {
@@ -150,6 +155,7 @@ fn simplify_field<Session: Owned, Reply: Owned>(
 ) {
   proved require is_legal(bench.protocol, best.steps) and at < best.steps.size
   proved require has_field(bench.protocol, best.steps[at].message.kind, field)
+  claim if succeeds { deliver never failed }
   claim is_legal(bench.protocol, best.steps) and best.steps.size <= old best.steps.size
   claim if at < best.steps.size {
     best.steps[at].message.kind == (old best).steps[at].message.kind

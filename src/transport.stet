@@ -39,18 +39,29 @@ pub fn deliver<Session: Owned, Reply: Owned>(
   proved require is_legal(protocol, steps)
 
   // The messages go out in order, with none left out, so what's been sent is always a prefix.
-  claim before send_one(message: sent) {
+  claim before send_one<Session, Message>(message: sent) {
     send_one.calls.size < steps.size and sent == steps[send_one.calls.size].message
   }
 
-  // A run only ends early at a crash, and it only reports one that the transport did.
+  // They go to a target that has just been opened, and none follows a crash or a failure.
+  claim open_session.calls.size <= 1
+  claim before send_one {
+    open_session returned _ and send_one never failed and not has_crashed<Session, Reply>()
+  }
+
+  // A failure is passed on, so it's never called a crash, or a pass.
+  claim if succeeds { open_session returned _ and send_one never failed }
+
+  // A run only ends early at a crash, and it reports one just when the transport did.
   claim if succeeds {
     if result.crash is some(crash) {
       crash.at < steps.size
         and send_one.calls.size == crash.at + 1
-        and any send_one<Session, Reply> returned outcome { outcome is :crash(_) }
+        and any send_one<Session, Message, Outcome<Reply>> returned outcome {
+          outcome is :crash(detail) and detail == crash.detail
+        }
     } else {
-      send_one.calls.size == steps.size
+      send_one.calls.size == steps.size and not has_crashed<Session, Reply>()
     }
   }
 
@@ -58,11 +69,11 @@ pub fn deliver<Session: Owned, Reply: Owned>(
     every rejection in result.rejections { rejection.at < steps.size }
   }
 
-  var session = transport.open(), rejections = List<Rejection>()
+  var session = open_session(transport.open), rejections = List<Rejection>()
   for at, step in steps {
     invariant send_one.calls.size == at
 
-    match send_one(transport, edit session, step.message) {
+    match send_one(transport.send, edit session, step.message) {
       :crash(detail) => {
         // A cancel ends the transport's waits, which looks to it like the target's silence.
         if tasks.is_canceled() { fail io.Error { path: "the target", reason: :canceled } }
@@ -77,11 +88,22 @@ pub fn deliver<Session: Owned, Reply: Owned>(
   Run { crash: none, rejections }
 }
 
-// A claim can't name a stored action, so it names this.
-fn send_one<Session: Owned, Reply: Owned>(
-  transport: Transport<Session, Reply>,
+spec fn has_crashed<Session: Owned, Reply: Owned>() -> Bool {
+  send_one<Session, Message, Outcome<Reply>> returned :crash(_)
+}
+
+// A claim can't name a stored action, so it names these two, and can't see inside them. They're
+// generic in all that they handle, so that they can't change a message or make up an outcome.
+fn open_session<Session: Owned>(
+  open: later fn() -> Session fails error.Error | io.Error,
+) -> Session {
+  open()
+}
+
+fn send_one<Session: Owned, Sent, Received: Owned>(
+  send: later fn(edit Session, Sent) -> Received fails error.Error | io.Error,
   edit session: Session,
-  message: Message,
-) -> Outcome<Reply> {
-  transport.send(edit session, message)
+  message: Sent,
+) -> Received {
+  send(edit session, message)
 }
