@@ -66,9 +66,14 @@ pub fn Fuzzer.run(
   // If the transport fails, so does this.
   claim if succeeds { transport.deliver never failed }
 
+  // Each finding that's returned or saved is true. So one that's called shrunk is no longer than
+  // its original, and has crashed the target when it was rerun.
   claim if succeeds {
-    every finding in result.findings { finding.messages.size <= finding.original.size }
+    every finding in result.findings { campaign.is_truthful(finding) }
   }
+
+  claim before findings.save_new(finding) { campaign.is_truthful(finding) }
+  claim before findings.save_again(finding) { campaign.is_truthful(finding) }
 
   var test_bench = bench.Bench.new(@protocol, @transport)
   campaign.run_plan(edit test_bench, plan, folder, check)

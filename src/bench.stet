@@ -17,6 +17,19 @@ pub type Bench<Session: Owned, Reply: Owned> {
 // A sequence that has crashed the target when it was rerun. Only `Bench.reproduce` makes one.
 pub type Reproduced { pub readonly steps: List<Step>, pub readonly detail: Text }
 
+// A run of these very steps crashed the target, and this is how the transport described it.
+pub spec fn has_crashed(steps: [Step], detail: Text) -> Bool {
+  any deliver(steps: sent) returned run {
+    identical(sent, steps) and run.crash is some(crash) and crash.detail == detail
+  }
+}
+
+// `reproduce` has returned this, after a run of its steps that crashed.
+pub spec fn was_rerun(found: Reproduced) -> Bool {
+  has_crashed(found.steps, found.detail)
+    and any Bench.reproduce returned answer { answer is some(same) and identical(same, found) }
+}
+
 pub fn Bench.new(
   protocol: Protocol,
   transport: Transport<Session, Reply>,
@@ -51,9 +64,7 @@ pub fn Bench.reproduce(
   }
 
   // The very steps that are returned have just crashed the target.
-  claim if succeeds and result is some(found) {
-    any deliver(steps: sent) returned run { sent == found.steps and run.crash is not none }
-  }
+  claim if succeeds and result is some(found) { has_crashed(found.steps, found.detail) }
 
   sent = steps[..crash.at + 1]
   again = try @run(sent, check)

@@ -32,6 +32,9 @@ pub Finding is Json {
 // be the only record of another crash.
 pub fn save_new(edit finding: Finding, folder: grants.Writable) {
   claim identical(finding, Finding { ..old finding, file: finding.file })
+  claim if succeeds {
+    any grants.Writable.save_new(_, name, data) returned _ { is_file_of(finding, name, data) }
+  }
 
   stem = "crash-{finding.seed}-{finding.index}"
   var attempt = 1
@@ -50,6 +53,9 @@ pub fn save_new(edit finding: Finding, folder: grants.Writable) {
 }
 
 pub fn save_again(finding: Finding, folder: grants.Writable) {
+  claim before grants.Writable.save(_, name, data) { is_file_of(finding, name, data) }
+  claim if succeeds { grants.Writable.save returned _ }
+
   loop {
     // Another fuzzer may be trying this name, and will let go of it on finding that it's taken.
     folder.save(finding.file, contents(finding)) catch io.Error { reason: :busy, .. } {
@@ -59,6 +65,10 @@ pub fn save_again(finding: Finding, folder: grants.Writable) {
 
     return
   }
+}
+
+spec fn is_file_of(finding: Finding, name: Str, data: [u8]) -> Bool {
+  name == finding.file and data == contents(finding).bytes
 }
 
 fn contents(finding: Finding) -> Text { json.pretty(json.encode(finding)) + "\n" }

@@ -26,6 +26,10 @@ test "a finding reads back as it was saved" (detail: Text) {
   expect finding.file == "crash--7-3.json" and saved(finding.file) == found(detail)
 }
 
+test "each part of any finding is in its file" (finding: Finding) {
+  expect json.decode_strict<Finding>(contents(finding)) == Finding { ..finding, file: "" }
+}
+
 test "a finding only ever replaces its own file" {
   var first = found("first"), second = found("second")
   save_new(edit first, grants.fake_folder())

@@ -100,7 +100,11 @@ pub fn trace_path(protocol: Protocol, messages: [Message]) -> List<Step> fails I
   steps
 }
 
-pub fn messages_of(steps: [Step]) -> List<Message> { steps.map(step => step.message) }
+pub fn messages_of(steps: [Step]) -> List<Message> {
+  claim carries(steps, result)
+
+  steps.map(step => step.message)
+}
 
 pub fn last_state(protocol: Protocol, steps: [Step]) -> Text {
   if steps.last() is some(step) { step.to } else { protocol.start }

@@ -1,6 +1,6 @@
 // Shrinks a sequence that crashes the target, by dropping and simplifying its messages.
 
-import ./bench { Bench, Reproduced }
+import ./bench { Bench, Reproduced, was_rerun }
 import ./candidates { has_field, with_value, without }
 import ./mutate { magnitude_bits, simplest_value }
 import ./paths { Step, is_legal }
@@ -17,7 +17,13 @@ pub fn shrink<Session: Owned, Reply: Owned>(
   proved require is_legal(bench.protocol, original) and crash.at < original.size
   claim if succeeds { deliver never failed }
   claim if succeeds and result is some(best) {
-    is_legal(bench.protocol, best.steps) and best.steps.size <= crash.at + 1
+    is_legal(bench.protocol, best.steps) and best.steps.size <= crash.at + 1 and was_rerun(best)
+  }
+
+  claim if succeeds and result is none {
+    any deliver(steps: sent) returned run {
+      identical(sent, original[..crash.at + 1]) and run.crash is none
+    }
   }
 
   var best = try bench.reproduce(original, crash, check)
@@ -48,7 +54,10 @@ fn adopt<Session: Owned, Reply: Owned>(
   check: fn(Step, Reply) -> Verdict,
 ) -> Bool {
   proved require is_legal(bench.protocol, candidate)
-  claim if succeeds { deliver never failed }
+  claim if succeeds {
+    deliver never failed and (identical(best, old best) or was_rerun(best))
+  }
+
   claim if succeeds and result {
     is_legal(bench.protocol, best.steps)
       and best.steps.size <= candidate.size
@@ -70,7 +79,10 @@ fn drop_chunks<Session: Owned, Reply: Owned>(
   check: fn(Step, Reply) -> Verdict,
 ) {
   proved require is_legal(bench.protocol, best.steps)
-  claim if succeeds { deliver never failed }
+  claim if succeeds {
+    deliver never failed and (identical(best, old best) or was_rerun(best))
+  }
+
   claim is_legal(bench.protocol, best.steps) and best.steps.size <= old best.steps.size
 
   for power in reverse 0..best.steps.size.bit_width() {
@@ -97,7 +109,10 @@ fn drop_loops<Session: Owned, Reply: Owned>(
   check: fn(Step, Reply) -> Verdict,
 ) {
   proved require is_legal(bench.protocol, best.steps)
-  claim if succeeds { deliver never failed }
+  claim if succeeds {
+    deliver never failed and (identical(best, old best) or was_rerun(best))
+  }
+
   claim is_legal(bench.protocol, best.steps) and best.steps.size <= old best.steps.size
 
   var start = 0
@@ -125,7 +140,10 @@ fn simplify_fields<Session: Owned, Reply: Owned>(
   check: fn(Step, Reply) -> Verdict,
 ) {
   proved require is_legal(bench.protocol, best.steps)
-  claim if succeeds { deliver never failed }
+  claim if succeeds {
+    deliver never failed and (identical(best, old best) or was_rerun(best))
+  }
+
   claim is_legal(bench.protocol, best.steps) and best.steps.size <= old best.steps.size
 
   for at in 0..best.steps.size {
@@ -155,7 +173,10 @@ fn simplify_field<Session: Owned, Reply: Owned>(
 ) {
   proved require is_legal(bench.protocol, best.steps) and at < best.steps.size
   proved require has_field(bench.protocol, best.steps[at].message.kind, field)
-  claim if succeeds { deliver never failed }
+  claim if succeeds {
+    deliver never failed and (identical(best, old best) or was_rerun(best))
+  }
+
   claim is_legal(bench.protocol, best.steps) and best.steps.size <= old best.steps.size
   claim if at < best.steps.size {
     best.steps[at].message.kind == (old best).steps[at].message.kind
