@@ -41,6 +41,8 @@ pub type BadReply = bench.BadReply
 
 // Returns the sequence that a fuzzer sends for this plan and index, without sending anything.
 pub fn sequence(protocol: Protocol, plan: Plan, index: Size) -> List<Message> uses nothing {
+  claim paths.carries(walk.walk(protocol, plan.seed, index, plan.length), result)
+
   paths.messages_of(walk.walk(protocol, plan.seed, index, plan.length))
 }
 
@@ -74,6 +76,20 @@ pub fn Fuzzer.run(
 
   claim before findings.save_new(finding) { campaign.is_truthful(finding) }
   claim before findings.save_again(finding) { campaign.is_truthful(finding) }
+
+  // No sequence is skipped and no finding is dropped. `fuzz_sequence` has the claims that each
+  // crash gets a finding, which is saved.
+  claim if succeeds { campaign.is_complete(plan, result.findings) }
+  claim never uses transport.deliver except [campaign.fuzz_sequence]
+
+  // Nothing removes a saved crash. The transport and the check may use files of their own.
+  claim never uses files except [
+    grants.Writable.make_folders,
+    findings.save_new,
+    findings.save_again,
+    self,
+    check,
+  ]
 
   var test_bench = bench.Bench.new(@protocol, @transport)
   campaign.run_plan(edit test_bench, plan, folder, check)

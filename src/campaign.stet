@@ -53,6 +53,26 @@ spec fn survived(messages: [Message]) -> Bool {
   any deliver(steps: sent) returned run { carries(sent, messages) and run.crash is none }
 }
 
+// Each of the plan's sequences was fuzzed once, and these are the findings that they gave.
+pub spec fn is_complete(plan: Plan, findings: [Finding]) -> Bool {
+  fuzz_sequence.calls.size == plan.sequences
+    and (every index in 0..plan.sequences {
+      any fuzz_sequence(plan: followed, index: fuzzed) returned _ {
+        followed == plan and fuzzed == index
+      }
+    })
+    and every fuzz_sequence returned answer {
+      if answer is some(found) {
+        any finding in findings { identical(finding, found) }
+      }
+    }
+}
+
+// Some run has crashed the target.
+spec fn has_seen_crash() -> Bool {
+  any deliver returned run { run.crash is not none }
+}
+
 pub fn run_plan<Session: Owned, Reply: Owned>(
   edit bench: Bench<Session, Reply>,
   plan: Plan,
@@ -65,6 +85,8 @@ pub fn run_plan<Session: Owned, Reply: Owned>(
   claim if succeeds {
     every finding in result.findings { is_truthful(finding) }
   }
+
+  claim if succeeds { is_complete(plan, result.findings) }
 
   folder.make_folders(".")
   var findings = List<Finding>()
@@ -89,6 +111,30 @@ fn fuzz_sequence<Session: Owned, Reply: Owned>(
   claim before save_new(finding) { is_truthful(finding) }
   claim before save_again(finding) { is_truthful(finding) }
   claim if succeeds and result is some(finding) { is_truthful(finding) }
+
+  // It sends the sequence that the seed gives, and any crash at all gets a finding.
+  spec planned = walk(old bench.protocol, plan.seed, index, plan.length)
+  claim before deliver(steps: sent) { deliver called or identical(sent, planned) }
+  claim if succeeds { deliver called and (result is not none) == has_seen_crash() }
+  claim if succeeds and result is some(finding) {
+    finding.seed == plan.seed
+      and finding.index == index
+      and finding.original.size <= planned.size
+      and carries(planned[..finding.original.size], finding.original)
+  }
+
+  // Nothing more is sent until that crash has been saved, and the finished finding is saved too.
+  claim before deliver { not has_seen_crash() or save_new returned _ }
+  claim not has_seen_crash() or save_new called
+  claim if succeeds and result is some(finding) {
+    not finding.status is :unfinished
+      and any save_again(saved) returned _ { identical(saved, finding) }
+  }
+
+  // The only file that it replaces is the one that it made.
+  claim before save_again(finding) {
+    any save_new(saved) returned _ { saved.file == finding.file }
+  }
 
   steps = walk(bench.protocol, plan.seed, index, plan.length)
   crash = try bench.run(steps, check)

@@ -32,6 +32,7 @@ pub Finding is Json {
 // be the only record of another crash.
 pub fn save_new(edit finding: Finding, folder: grants.Writable) {
   claim identical(finding, Finding { ..old finding, file: finding.file })
+  claim never uses files except [grants.Writable.save_new]
   claim if succeeds {
     any grants.Writable.save_new(_, name, data) returned _ { is_file_of(finding, name, data) }
   }
@@ -53,6 +54,7 @@ pub fn save_new(edit finding: Finding, folder: grants.Writable) {
 }
 
 pub fn save_again(finding: Finding, folder: grants.Writable) {
+  claim never uses files except [grants.Writable.save]
   claim before grants.Writable.save(_, name, data) { is_file_of(finding, name, data) }
   claim if succeeds { grants.Writable.save returned _ }
 
