@@ -105,6 +105,7 @@ pub fn Fuzzer.replay(self, messages: [Message], check: readonly fn(Step, Reply) 
   claim transport.deliver.calls.size <= 1
   claim before transport.deliver(steps: sent) { paths.carries(sent, messages) }
   claim if succeeds { transport.deliver returned result }
+  claim if paths.is_path(@protocol, messages) { transport.deliver called }
 
   transport.deliver(@transport, @protocol, paths.trace_path(@protocol, messages), check)
 }

@@ -56,6 +56,10 @@ pub spec fn carries(steps: [Step], messages: [Message]) -> Bool {
   steps.size == messages.size and every i, step in steps { step.message == messages[i] }
 }
 
+pub spec fn is_path(protocol: Protocol, messages: [Message]) -> Bool {
+  any path: List<Step> { is_legal(protocol, path) and carries(path, messages) }
+}
+
 pub proof fn prefixes_are_legal(protocol: Protocol, steps: [Step], size: Size) {
   require is_legal(protocol, steps), size <= steps.size
   claim is_legal(protocol, steps[..size])
@@ -84,9 +88,17 @@ IllegalMessage is Shown {
 // Follows messages from the start state, and fails at the first that the protocol doesn't allow.
 pub fn trace_path(protocol: Protocol, messages: [Message]) -> List<Step> fails IllegalMessage {
   claim if succeeds { is_legal(protocol, result) and carries(result, messages) }
+  claim if fails { not is_path(protocol, messages) }
 
   var steps = List<Step>()
   for at, message in messages {
+    // A legal path that carries these messages can only go through the same states.
+    invariant every path: List<Step> {
+      if is_legal(protocol, path) and carries(path, messages) {
+        state_after(protocol, path, at) == state_after(protocol, steps, at)
+      }
+    }
+
     from = last_state(protocol, steps)
     to = next_state(protocol, from, message.kind)
       else fail IllegalMessage { at, reason: :no_transition(from, message.kind) }

@@ -20,10 +20,32 @@ pub type Protocol {
   claim every transition in @transitions {
     any kind in @kinds { kind.name == transition.kind }
   }
+  claim are_unambiguous(@transitions)
+
+// No state has two transitions for one kind, so messages alone say which states they go through.
+pub spec fn are_unambiguous(transitions: [Transition]) -> Bool {
+  every i, each in transitions {
+    every j in 0..i {
+      transitions[j].from != each.from or transitions[j].kind != each.kind
+    }
+  }
+}
 
 pub spec fn are_sound(fields: [Field]) -> Bool {
   every i, field in fields {
     field.low <= field.high and every j in 0..i { fields[j].name != field.name }
+  }
+}
+
+spec fn are_sound_kinds(kinds: [Kind]) -> Bool {
+  every i, kind in kinds {
+    are_sound(kind.fields) and every j in 0..i { kinds[j].name != kind.name }
+  }
+}
+
+spec fn are_declared(states: [Text], kinds: [Kind], transitions: [Transition]) -> Bool {
+  every each in transitions {
+    states.has(each.from) and states.has(each.to) and any kind in kinds { kind.name == each.kind }
   }
 }
 
@@ -56,6 +78,11 @@ pub fn Protocol.new(
   kinds: [Kind],
   transitions: [Transition],
 ) -> Protocol fails DeclarationError {
+  claim succeeds
+    == (are_sound_kinds(kinds)
+      and are_declared(states, kinds, transitions)
+      and are_unambiguous(transitions)
+      and any each in transitions { each.from == start })
   claim if succeeds {
     result.start == start and result.kinds == kinds and result.transitions == transitions
   }
@@ -78,11 +105,7 @@ internal fn Protocol.fields_of(self, kind: Str) -> [Field] {
 }
 
 fn check_kinds(kinds: [Kind]) fails DeclarationError {
-  claim if succeeds {
-    every i, kind in kinds {
-      are_sound(kind.fields) and every j in 0..i { kinds[j].name != kind.name }
-    }
-  }
+  claim succeeds == are_sound_kinds(kinds)
 
   for at, kind in kinds {
     if kinds[..at].any(earlier => earlier.name == kind.name) { fail :repeated_kind(kind.name) }
@@ -103,6 +126,8 @@ fn check_fields(kind: Kind) fails DeclarationError {
 
 fn check_transitions(states: [Text], kinds: [Kind], transitions: [Transition])
     fails DeclarationError {
+  claim succeeds == (are_declared(states, kinds, transitions) and are_unambiguous(transitions))
+
   for at, transition in transitions {
     Transition { from, kind, to } = transition
     if not states.has(from) { fail :unknown_state(from) }

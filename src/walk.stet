@@ -2,7 +2,7 @@
 
 import random { Rng }
 import ./mutate { mutated, simplest_value }
-import ./paths { Message, Step, fits, is_legal, last_state }
+import ./paths { Message, Step, fits, is_legal, last_state, state_after }
 import ./protocol { Field, Protocol, are_sound }
 
 // The values that a sequence has used so far, by their field's name. Kinds of message that have a
@@ -16,8 +16,9 @@ pub fn walk(protocol: Protocol, seed: Int, index: Size, length: Size) -> List<St
 
   // It only stops short in a state that has no way out.
   claim result.size <= length
-  claim result.size == length
-    or every each in protocol.transitions { each.from != last_state(protocol, result) }
+  claim result.size == length or every each in protocol.transitions {
+    each.from != state_after(protocol, result, result.size)
+  }
 
   var rng = random.stream(seed, index), history = History(), steps = List<Step>()
   weights = choose_weights(protocol, edit rng)
