@@ -321,3 +321,40 @@ test "whatever fails, a crash that was reported is on the disk, and each file ho
   expect reported.all(finding => saved.has(finding))
   expect saved.all(finding => replay(finding.messages).crash is not none)
 }
+
+test "once shrinking has begun, no kill, disk fault or power cut loses the crash" {
+  FakeTarget.bugs = [Bug { detail: "boom", triggers: [Trigger { kind: "write" }] }]
+  simulate(() => sim.with_crashes(() => {
+    // It isn't started again, since it would then find the same crash a second time.
+    if FakeTarget.runs.is_empty() {
+      _ = fuzz_slowly(Plan { seed: 5, sequences: 1, length: 5 }) catch _ {}
+    }
+  }))
+
+  Disk.restart(Sim.below(9))
+  if FakeTarget.runs.size > 1 {
+    expect saved_findings().any(finding => finding.original == FakeTarget.runs[0])
+  }
+}
+
+test "a crash that can't be saved stops the fuzzer, with a failure that names its seed and index" {
+  FakeTarget.bugs = [Bug { detail: "boom", triggers: [Trigger { kind: "write" }] }]
+  Disk.free_bytes = 0
+  expect fuzz(Plan { seed: 1, length: 5 }) fails io.Error {
+    path: "crash-1-1.json",
+    reason: :full,
+    ..,
+  }
+
+  expect FakeTarget.runs.size == 2
+}
+
+test "a seed sends the same runs again, even while it shrinks" (seed: Int) {
+  FakeTarget.bugs = [overflow]
+  plan = Plan { seed, sequences: 4, length: 12 }
+  first_report = fuzz(plan)
+  first_runs = FakeTarget.runs
+  start_afresh()
+  _ = tasks.sleep(1h)
+  expect fuzz(plan) == first_report and FakeTarget.runs == first_runs
+}
