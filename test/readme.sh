@@ -1,6 +1,6 @@
 #!/bin/sh
 # Builds README.md's first example in a project that adds this package, as a user's would. Then it
-# gives that example a check that writes a file, which mustn't build.
+# has that example's transport write a file, which is allowed, and its check, which mustn't build.
 set -e
 package=$PWD
 work=$(mktemp -d)
@@ -19,8 +19,12 @@ test -s printed
 test "$(grep -c 'shrunk: .*toggle.*dim.*201.*toggle' printed)" -eq "$(wc -l < printed)"
 test "$(ls crashes | wc -l)" -eq "$(wc -l < printed)"
 
-awk 'NR == 1 { print "import io" } { print } /^fn check/ { print "  io.save(\"seen\", reply) catch _ {}" }' \
-  src/main.stet > meddling
+awk 'NR == 1 { print "import io" } { print } /^fn send/ { print "  io.save(\"sent\", message.kind)" }' \
+  src/main.stet > logging
+mv logging src/main.stet
+stet check src/main.stet
+
+awk '{ print } /^fn check/ { print "  io.save(\"seen\", reply) catch _ {}" }' src/main.stet > meddling
 mv meddling src/main.stet
 if stet build src/main.stet -o lamp > refusal 2>&1; then exit 1; fi
 grep effect-not-allowed refusal
