@@ -5,6 +5,8 @@
 - **What follows when the check rejects a reply?** The spec only shrinks and saves crashes. So a rejection is reported, and the run goes on, or a common bad reply would hide the crashes behind it.
 - **Does a shrunk sequence have to crash in the same way?** The spec says "still crashes", so any crash counts. One bug can then shrink into another, so the original is saved beside it.
 - **What if a crash doesn't happen again?** No sequence is then known to "still crash when rerun". It's saved whole, and marked as not reproduced.
+- **Which crashes have to be kept?** The spec saves one sequence for each that crashes. So the original and the smallest are kept, and the crashes of the candidates between them aren't, even if one was another bug.
+- **What if a crash can't be saved?** The fuzzer stops with the folder's failure. That names the file, `crash-SEED-INDEX.json`, so `sequence` can make the messages again, but the crash's detail is gone.
 - **What can a field hold?** The spec speaks of ranges, so a field is an integer. A transport builds any payload from those.
 
 ## Rules that must always hold
