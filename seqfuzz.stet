@@ -82,7 +82,9 @@ pub fn Fuzzer.run(
   claim if succeeds { campaign.is_complete(plan, result.findings) }
   claim never uses transport.deliver except [campaign.fuzz_sequence]
 
-  // Nothing removes a saved crash. The transport and the check may use files of their own.
+  // Nothing removes or overwrites a saved crash. The transport and the check may use files of their
+  // own.
+  claim never uses findings.save_again except [campaign.fuzz_sequence]
   claim never uses files except [
     grants.Writable.make_folders,
     findings.save_new,

@@ -131,7 +131,8 @@ fn fuzz_sequence<Session: Owned, Reply: Owned>(
       and any save_again(saved) returned _ { identical(saved, finding) }
   }
 
-  // The only file that it replaces is the one that it made.
+  // The only file that it replaces is the one that it made, and it does that once.
+  claim save_again.calls.size <= 1
   claim before save_again(finding) {
     any save_new(saved) returned _ { saved.file == finding.file }
   }

@@ -33,6 +33,10 @@ pub Finding is Json {
 pub fn save_new(edit finding: Finding, folder: grants.Writable) {
   claim identical(finding, Finding { ..old finding, file: finding.file })
   claim never uses files except [grants.Writable.save_new]
+  claim before grants.Writable.save_new(_, name, data) {
+    is_file_of(Finding { ..old finding, file: name }, name, data)
+  }
+
   claim if succeeds {
     any grants.Writable.save_new(_, name, data) returned _ { is_file_of(finding, name, data) }
   }
