@@ -286,6 +286,23 @@ test "a cancel is never reported as a crash by a replay" {
   })
 }
 
+// This target's silence isn't a crash, so the transport leaves it for the check to judge.
+fn send_and_listen(edit session: FakeSession, message: Message) -> Outcome<Text> {
+  if tasks.sleep(1s) is :woke { FakeTarget.send(edit session, message) } else { :reply("silence") }
+}
+
+test "a cancel never ends in a report that finds no crash" {
+  FakeTarget.bugs = [overflow]
+  runs.keeping(() => {
+    transport = Transport { open: () => FakeTarget.open(), send: send_and_listen }
+    fuzzer = Fuzzer { protocol: file_server(), transport }
+    expect tasks.limit_waits(
+      1500ms,
+      () => fuzzer.run(Plan { seed: 3, sequences: 5 }, grants.fake_folder(), expect_ok),
+    ) fails io.Error { reason: :canceled, .. }
+  })
+}
+
 test "a crash isn't lost to a cancel that comes while it's being saved" {
   FakeTarget.bugs = [Bug { detail: "boom", triggers: [Trigger { kind: "login" }] }]
 

@@ -6,6 +6,7 @@ import runs
 import seqfuzz {
   Field, Fuzzer, Kind, Message, Outcome, Plan, Protocol, Report, Transition, Transport,
 }
+import tasks
 
 const kind_count = 10
 
@@ -46,12 +47,26 @@ fn expect_shrunk_to(capacity: Int, report: Report) {
   }
 }
 
+// This transport never waits, so a cancel only arrives if the fuzzer makes way for it.
+fn expect_to_stop_at_a_cancel(protocol: Protocol) {
+  _ = tasks.cancel_when(
+    () => fuzz(protocol, Plan { seed: 1, sequences: 10_000, length: 1000 }, 1001),
+    () => { _ = tasks.sleep(100ms) },
+  ) catch io.Error { reason: :canceled, .. } {
+    return
+  }
+
+  panic("it should stop when it's canceled")
+}
+
 fn main() {
   protocol = ring(100)
 
   // A million messages that crash nothing.
   quiet = fuzz(protocol, Plan { seed: 1, sequences: 1000, length: 1000 }, 1001)
   if not quiet.findings.is_empty() { panic("nothing should crash") }
+
+  expect_to_stop_at_a_cancel(protocol)
 
   // A crash that needs hundreds of messages.
   expect_shrunk_to(200, fuzz(protocol, Plan { seed: 1, sequences: 1, length: 100_000 }, 200))
