@@ -303,6 +303,60 @@ test "a cancel never ends in a report that finds no crash" {
   })
 }
 
+// Takes a second, and returns whether it got all of that time.
+fn take_a_second() -> Bool {
+  if tasks.is_canceled() { panic("the transport was used after a cancel") }
+  tasks.sleep(1s) is :woke
+}
+
+// Neither action fails when it's interrupted, and `send` then returns the guess.
+fn guessing_transport(take guess: Outcome<Text>) -> Transport<FakeSession, Text> {
+  Transport {
+    open: () => {
+      _ = take_a_second()
+      FakeTarget.open()
+    },
+    send: (edit session, message) => {
+      if take_a_second() { FakeTarget.send(edit session, message) } else { guess }
+    },
+  }
+}
+
+// Moves a deadline through the work, from its very start until it's too late to matter.
+fn expect_the_truth_or_a_cancel<Answer: Equal + Owned>(
+  work: fn() -> Answer fails IllegalMessage | error.Error | io.Error,
+) {
+  truth = work()
+  var limit = 0s
+  loop {
+    start_afresh()
+    answer = tasks.limit_waits(limit, work) catch io.Error { reason: :canceled, .. } {
+      expect saved_findings().all(each => each.detail == "boom" and each.status != :not_reproduced)
+      limit += 330ms
+      continue
+    }
+
+    expect answer == truth
+    return
+  }
+}
+
+test "whenever a cancel comes, and whatever the transport makes of it, no answer is changed" {
+  FakeTarget.bugs = [Bug { detail: "boom", triggers: [Trigger { kind: "write" }] }]
+  guess = each(Outcome<Text>.crash("silence"), :reply("silence"), :reply("ok"))
+  is_replay = each(false, true)
+  runs.keeping(() => {
+    fuzzer = Fuzzer { protocol: file_server(), transport: guessing_transport(guess) }
+    if is_replay {
+      messages = [login(1), plain("open"), write(1)]
+      expect_the_truth_or_a_cancel(() => fuzzer.replay(messages, expect_ok))
+    } else {
+      plan = Plan { seed: 5, sequences: 2, length: 5 }
+      expect_the_truth_or_a_cancel(() => fuzzer.run(plan, grants.fake_folder(), expect_ok))
+    }
+  })
+}
+
 test "a crash isn't lost to a cancel that comes while it's being saved" {
   FakeTarget.bugs = [Bug { detail: "boom", triggers: [Trigger { kind: "login" }] }]
 
