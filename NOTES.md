@@ -22,6 +22,6 @@
 - Fields with the same name share their earlier values, even across kinds of message, so that a later message often repeats an id.
 - The fuzzer goes on after a crash, and doesn't merge findings that shrink to the same sequence.
 - A saved finding is never replaced by another. If its name is taken, it gets `crash-SEED-INDEX.2.json`, and so on.
-- A crash that the transport reports after the task was canceled, or after its deadline, isn't believed, since an interrupted wait looks like silence. The fuzzer or the replay fails with `canceled`. A crash from before then is still saved, which can hold up the cancel for up to 5 s.
+- Once the task is canceled or past its deadline, the transport isn't called again, and the fuzzer or the replay fails with `canceled`. A crash or a reply that the transport reports after that moment isn't believed, since an interrupted wait looks like silence. A crash from before then is still saved, which can hold up the cancel for up to 5 s.
 - Bad replies include those seen while shrinking. They aren't shrunk or saved, so they're lost if the fuzzer fails.
 - Fields are simplified one at a time, so two that have to be equal keep the value that they had.

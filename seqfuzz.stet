@@ -53,8 +53,8 @@ pub data Fuzzer<Session: Owned, Reply: Owned> {
 }
 
 // Sends the plan's sequences. Each that crashes the target is shrunk and saved in the folder, which
-// is made if it's missing. If the transport or the folder fails, so does this, and the crashes that
-// were saved by then stay there.
+// is made if it's missing. If the transport or the folder fails, or the task is canceled, this
+// fails, and the crashes that were saved by then stay there.
 pub fn Fuzzer.run(
   self,
   plan: Plan,

@@ -29,7 +29,7 @@ pub data Rejection { at: Size, reason: Text }
 // What happened when a sequence was sent once.
 pub data Run { crash: Crash?, rejections: List<Rejection> }
 
-// Sends the steps in a new session, until they run out or the target crashes.
+// Sends the steps in a new session, until they run out or the target crashes. It fails at a cancel.
 pub fn deliver<Session: Owned, Reply: Owned>(
   transport: Transport<Session, Reply>,
   protocol: Protocol,
@@ -69,16 +69,19 @@ pub fn deliver<Session: Owned, Reply: Owned>(
     every rejection in result.rejections { rejection.at < steps.size }
   }
 
+  stop_if_canceled()
   var session = open_session(transport.open), rejections = List<Rejection>()
   for at, step in steps {
     invariant send_one.calls.size == at
 
-    match send_one(transport.send, edit session, step.message) {
-      :crash(detail) => {
-        // A cancel ends the transport's waits, which looks to it like the target's silence.
-        if tasks.is_canceled() { fail io.Error { path: "the target", reason: :canceled } }
-        return Run { crash: Crash { at, detail }, rejections }
-      }
+    stop_if_canceled()
+    outcome = send_one(transport.send, edit session, step.message)
+
+    // A cancel ends the transport's waits, which looks to it like the target's silence. This
+    // doesn't yield, or a cancel that came after a real crash could lose it.
+    if tasks.is_canceled() { fail canceled() }
+    match outcome {
+      :crash(detail) => return Run { crash: Crash { at, detail }, rejections }
       :reply(reply) => if check(step, reply) is :reject(reason) {
         rejections.push(Rejection { at, reason })
       }
@@ -87,6 +90,13 @@ pub fn deliver<Session: Owned, Reply: Owned>(
 
   Run { crash: none, rejections }
 }
+
+// This yields, since another task's cancel only arrives at a wait, and a transport may have none.
+fn stop_if_canceled() {
+  if not tasks.yield_now() { fail canceled() }
+}
+
+fn canceled() -> io.Error { io.Error { path: "the target", reason: :canceled } }
 
 spec fn has_crashed<Session: Owned, Reply: Owned>() -> Bool {
   send_one<Session, Message, Outcome<Reply>> returned :crash(_)
