@@ -218,6 +218,29 @@ test "replies are judged while a crash is being shrunk, too" {
   expect FakeTarget.runs[0][..3] != bad.messages
 }
 
+const ping_protocol = Protocol.new(
+  ["on"],
+  "on",
+  [Kind { name: "ping" }],
+  [Transition { from: "on", kind: "ping", to: "on" }],
+)
+
+fn number_reply(edit count: Int, _message: Message) -> Outcome<Text> {
+  count += 1
+  :reply("error {count}")
+}
+
+test "a reason that quotes a numbered reply doesn't fill the memory" {
+  reasons = tasks.isolated(limits: tasks.Limits { memory: 16 << 20 }, () => runs.keeping(() => {
+    transport = Transport<Int, Text> { open: () => 0, send: number_reply }
+    plan = Plan { seed: 1, sequences: 1, length: 2000 }
+    fuzzer = Fuzzer { protocol: ping_protocol, transport }
+    fuzzer.run(plan, grants.fake_folder(), expect_ok).bad_replies.size
+  }))
+
+  expect reasons == 2000
+}
+
 test "the rules hold for any protocol and any bug" (
   sketch: Sketch,
   seed: Int,
