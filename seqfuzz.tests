@@ -241,6 +241,64 @@ test "a reason that quotes a numbered reply doesn't fill the memory" {
   expect reasons == 2000
 }
 
+// How often a check's reasons come up again.
+type Variety = one_in_all | one_for_each_run | one_for_each_position | all_different
+
+fn varied_reply(edit session: (Int, Int), variety: Variety) -> Outcome<Text> {
+  session.1 += 1
+  (run, at) = session
+  :reply(match variety {
+    :one_in_all => "error"
+    :one_for_each_run => "error in {run}"
+    :one_for_each_position => "error at {at}"
+    :all_different => "error in {run} at {at}"
+  })
+}
+
+test "whatever the plan's shape and the check's reasons, memory only grows with what's sent" {
+  (sequences, variety) = (each(1, 20, 400), each(Variety.all))
+  plan = Plan { seed: 1, sequences, length: 4000 / sequences }
+  limits = tasks.Limits { memory: 4000 * 1024 }
+  reasons = tasks.isolated(limits, () => runs.keeping(() => {
+    transport = Transport<(Int, Int), Text> {
+      open: () => (Random.below(1 << 50), 0),
+      send: (edit session, _) => varied_reply(edit session, variety),
+    }
+
+    fuzzer = Fuzzer { protocol: ping_protocol, transport }
+    fuzzer.run(plan, grants.fake_folder(), expect_ok).bad_replies.size
+  }))
+
+  expect reasons == match variety {
+    :one_in_all => 1
+    :one_for_each_run => plan.sequences
+    :one_for_each_position => plan.length
+    :all_different => 4000
+  }
+}
+
+test "each reason comes with the first of the shortest sequences that got it" (seed: Int) {
+  FakeTarget.bugs = [overflow]
+  report = runs.keeping(() => {
+    fuzzer = Fuzzer { protocol: file_server(), transport: fake_transport() }
+    plan = Plan { seed, sequences: 4, length: 12 }
+    fuzzer.run(plan, grants.fake_folder(), (step, _) => :reject("{step.message}"))
+  })
+
+  all_runs = copy FakeTarget.runs
+  var shortest = Map<Text, List<Message>>()
+  for run in all_runs {
+    reply_count = replay(run).crash?.at else run.size
+    for size in 1..=reply_count {
+      edit known = shortest.get_or_insert("{run[size - 1]}", run[..size].list())
+      if size < known.size { known = run[..size].list() }
+    }
+  }
+
+  expect report.bad_replies.map(bad => (bad.reason, bad.messages))
+    == shortest.map((reason, messages) => (reason, messages))
+}
+
 test "the rules hold for any protocol and any bug" (
   sketch: Sketch,
   seed: Int,
