@@ -205,7 +205,7 @@ test "each reason for rejecting a reply is reported once, with its shortest sequ
   report = fuzz(Plan { seed: 3 })
   expect report.findings.is_empty()
   expect report.bad_replies
-      .map(bad => "{bad.reason}: {bad.messages.map(each => each.kind).join(" ")}")
+      .map(bad => "{bad.reason}: {bad.messages().map(each => each.kind).join(" ")}")
       .sorted()
     == ["eh in open: login open ping", "eh in ready: login ping"]
 }
@@ -214,8 +214,8 @@ test "replies are judged while a crash is being shrunk, too" {
   FakeTarget.bugs = [overflow]
   FakeTarget.replies["write"] = "eh"
   [bad] = fuzz(Plan { seed: 3, sequences: 1 }).bad_replies else panic("there's one reason")
-  expect bad.messages.map(message => message.kind) == ["login", "open", "write"]
-  expect FakeTarget.runs[0][..3] != bad.messages
+  expect bad.messages().map(message => message.kind) == ["login", "open", "write"]
+  expect FakeTarget.runs[0][..3] != bad.messages()
 }
 
 const ping_protocol = Protocol.new(
@@ -295,7 +295,7 @@ test "each reason comes with the first of the shortest sequences that got it" (s
     }
   }
 
-  expect report.bad_replies.map(bad => (bad.reason, bad.messages))
+  expect report.bad_replies.map(bad => (bad.reason, bad.messages().list()))
     == shortest.map((reason, messages) => (reason, messages))
 }
 

@@ -81,7 +81,7 @@ fn print_report(report: Report) {
   }
 
   for bad in report.bad_replies {
-    Console.print("{bad.reason}: {bad.messages.map(request_line).join(", ")}")
+    Console.print("{bad.reason}: {bad.messages().map(request_line).join(", ")}")
   }
 }
 

@@ -2,11 +2,14 @@
 
 import ./paths { Message, Step, is_legal, messages_of }
 import ./protocol { Protocol }
-import ./transport { Crash, Transport, Verdict, deliver }
+import ./transport { Crash, Rejection, Transport, Verdict, deliver }
 
-// A reason that the check gave, and the shortest sequence whose last reply it rejected for that
-// reason.
-pub data BadReply { reason: Text, messages: List<Message> }
+// A reason that the check gave, for the reply to the message at `at` in a run. A run's bad replies
+// share its messages, since every reply may have a reason of its own.
+pub data BadReply { reason: Text, run: Frozen<List<Message>>, at: Size } where at < run.size
+
+// The shortest sequence whose last reply the check rejected for this reason.
+pub fn BadReply.messages(self) -> [Message] { @run.value[..@at + 1] }
 
 pub type Bench<Session: Owned, Reply: Owned> {
   pub readonly protocol: read Protocol,
@@ -42,13 +45,22 @@ pub fn Bench.run(edit self, steps: [Step], check: fn(Step, Reply) -> Verdict) ->
   claim if succeeds and result is some(crash) { crash.at < steps.size }
 
   run = deliver(@transport, @protocol, steps, check)
-  for rejection in run.rejections {
+  @keep_bad_replies(steps, run.rejections)
+  run.crash
+}
+
+// Keeps each reason that's new, or that this run got sooner than any other.
+fn Bench.keep_bad_replies(edit self, steps: [Step], rejections: [Rejection]) {
+  var sooner = Map<Text, Size>()
+  for rejection in rejections {
     (at, reason) = (rejection.at, rejection.reason)
-    if @bad_replies.get(reason) is some(known) and known.messages.size <= at + 1 { continue }
-    @bad_replies[reason] = BadReply { reason, messages: messages_of(steps[..at + 1]) }
+    if @bad_replies.get(reason) is some(known) and known.at <= at { continue }
+    if not sooner.has(reason) { sooner[reason] = at }
   }
 
-  run.crash
+  last = sooner.values().max() else return
+  run = Frozen.of(messages_of(steps[..last + 1]))
+  for reason, at in sooner { @bad_replies[reason] = BadReply { reason, run, at } }
 }
 
 // Reruns the part of a sequence that had been sent when it crashed the target.
