@@ -1,3 +1,4 @@
+import fake_net
 import seqfuzz { Bug, FakeTarget, Trigger, fake_transport }
 import system { FakeDisk }
 
@@ -13,4 +14,12 @@ test "the declaration reaches a close after a large write" {
   })
 
   expect report.findings[0].messages.map(request_line) == ["login", "open", "write 900", "close"]
+}
+
+test "a daemon that resets the connection between two messages has crashed" with fake_net {
+  listener = net.listen("127.0.0.1", 7000)
+  var session = connect(7000)
+  fake_net.reset_connections()
+  _ = tasks.sleep(1s)
+  expect send(edit session, Message { kind: "login" }) == :crash("it hung up")
 }
