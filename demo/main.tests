@@ -23,3 +23,33 @@ test "a daemon that resets the connection between two messages has crashed" with
   _ = tasks.sleep(1s)
   expect send(edit session, Message { kind: "login" }) == :crash("it hung up")
 }
+
+type Death = close | reset | silence | close_in_mid_reply
+
+fn die(take client: net.Conn, death: Death) {
+  match death {
+    :close => {}
+    :reset => fake_net.reset_connections()
+    :silence => _ = fake_net.silence_connections(7000)
+    :close_in_mid_reply => client.add("o")
+  }
+}
+
+test "however and whenever the daemon dies, that's a crash" with fake_net {
+  (death, delay) = (each(Death.all), each(0s, 1s, 2s))
+  listener = net.listen("127.0.0.1", 7000)
+  var session = connect(7000)
+  (outcome, _) = tasks.all(
+    () => {
+      _ = tasks.sleep(1s)
+      send(edit session, Message { kind: "login" })
+    },
+    () => {
+      :ok(client) = listener.next_client() else panic("the session has connected")
+      _ = tasks.sleep(delay)
+      die(client, death)
+    },
+  )
+
+  expect outcome == :crash(if death == :silence { "it stopped answering" } else { "it hung up" })
+}
