@@ -43,11 +43,11 @@ fn connect(port: net.Port) -> Session {
 }
 
 fn send(edit session: Session, message: Message) -> Outcome<Text> {
-  session.connection.add("{request_line(message)}\n")
-  has_replied = tasks.limit_waits(
-    5s,
-    () => session.connection.next_line(edit session.lines),
-  ) catch e {
+  // A daemon that died after its last reply may only be noticed by the write.
+  has_replied = tasks.limit_waits(5s, () => {
+    session.connection.add("{request_line(message)}\n")
+    session.connection.next_line(edit session.lines)
+  }) catch e {
     match e.cause {
       :gone => false
       :timed_out => return :crash("it stopped answering")
