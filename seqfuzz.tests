@@ -510,3 +510,66 @@ test "a seed sends the same runs again, even while it shrinks" (seed: Int) {
   _ = tasks.sleep(1h)
   expect fuzz(plan) == first_report and FakeTarget.runs == first_runs
 }
+
+const set_protocol = Protocol.new(
+  ["on"],
+  "on",
+  [Kind { name: "set", fields: [Field { name: "v", low: 0, high: 1000 }] }],
+  [Transition { from: "on", kind: "set", to: "on" }],
+)
+
+fn three_bugs() -> List<Bug> {
+  ranges = [("overflow", 900, 1000), ("stack smash", 400, 600), ("assert", 100, 300)]
+  ranges.map(((detail, low, high)) => Bug {
+    detail,
+    triggers: [Trigger { kind: "set", fields: [Field { name: "v", low, high }] }],
+  })
+}
+
+fn summary(finding: Finding) -> Text {
+  "{finding.file} {finding.status.name}: {outline(finding.messages)} {finding.detail}"
+    + ", from {outline(finding.original)} {finding.original_detail}"
+}
+
+fn expect_saved(findings: [Finding]) {
+  expect saved_findings().sorted_by(each => each.file) == findings.sorted_by(each => each.file)
+}
+
+test "a crash that's met while shrinking gets a finding, if its detail is new" {
+  FakeTarget.bugs = three_bugs()
+  findings = fuzz(Plan { seed: 5, sequences: 1, length: 1 }, set_protocol).findings
+  expect FakeTarget.runs.size == 26
+  expect findings.map(summary) == [
+    "crash-5-0.json shrunk: set(100) assert, from set(999) overflow",
+    "crash-5-0.2.json met_while_shrinking: set(500) stack smash, from set(500) stack smash",
+    "crash-5-0.3.json met_while_shrinking: set(250) assert, from set(250) assert",
+  ]
+
+  expect_saved(findings)
+}
+
+test "a crash that's met while shrinking is saved, though the target never comes back from it" {
+  FakeTarget.bugs = three_bugs()
+  FakeTarget.down_from_run = 4
+  plan = Plan { seed: 5, sequences: 1, length: 1 }
+  expect fuzz(plan, set_protocol) fails error.Error { status: 503, .. }
+  expect saved_findings().map(summary).sorted() == [
+    "crash-5-0.2.json met_while_shrinking: set(500) stack smash, from set(500) stack smash",
+    "crash-5-0.json unfinished: set(999) overflow, from set(999) overflow",
+  ]
+}
+
+test "a detail that an earlier sequence met isn't new" {
+  FakeTarget.bugs = three_bugs()
+  findings = fuzz(Plan { seed: 14, sequences: 2, length: 1 }, set_protocol).findings
+  expect findings.map(summary) == [
+    "crash-14-0.json shrunk: set(100) assert, from set(1000) overflow",
+    "crash-14-0.2.json met_while_shrinking: set(500) stack smash, from set(500) stack smash",
+    "crash-14-0.3.json met_while_shrinking: set(250) assert, from set(250) assert",
+    "crash-14-1.json shrunk: set(100) assert, from set(959) overflow",
+  ]
+
+  expect_saved(findings)
+  expect FakeTarget.runs.map(run => outline(run)).has("set(480)")
+  expect FakeTarget.runs.map(run => outline(run)).has("set(240)")
+}
