@@ -573,3 +573,89 @@ test "a detail that an earlier sequence met isn't new" {
   expect FakeTarget.runs.map(run => outline(run)).has("set(480)")
   expect FakeTarget.runs.map(run => outline(run)).has("set(240)")
 }
+
+// How a flaky target crashes in each run, whatever it's sent. It survives any run that ends before
+// that crash's position, and all those that come after the script's end.
+type Script = List<Crash?>
+
+fn send_by_script(edit session: FakeSession, message: Message, script: Script) -> Outcome<Text> {
+  reply = FakeTarget.send(edit session, message)
+  if crash_in(FakeTarget.runs.size - 1, script) is some(crash) {
+    :crash(crash.detail)
+  } else {
+    reply
+  }
+}
+
+fn crash_in(run: Size, script: Script) -> Crash? {
+  crash = try try script.get(run)
+  if FakeTarget.runs[run].size > crash.at { crash } else { none }
+}
+
+fn has_new_detail(run: Size, script: Script) -> Bool {
+  crash = crash_in(run, script) else return false
+  List
+    .filled_by(run, earlier => crash_in(earlier, script)?.detail)
+    .all(each => each != crash.detail)
+}
+
+// Any run may be the target's last, so none is opened while a new detail is still unsaved.
+fn open_once_saved(script: Script) -> FakeSession {
+  if Size.of(FakeTarget.runs.size - 1) is some(run) and has_new_detail(run, script) {
+    expect saved_findings().any(each => {
+      each.original == FakeTarget.runs[run]
+        and each.original_detail == crash_in(run, script)?.detail
+    })
+  }
+
+  FakeTarget.open()
+}
+
+fn fuzz_by_script(plan: Plan, protocol: Protocol, script: Script) -> List<Finding> {
+  start_afresh()
+  runs.keeping(() => {
+    transport = Transport<FakeSession, Text> {
+      open: () => open_once_saved(script),
+      send: (edit session, message) => send_by_script(edit session, message, script),
+    }
+
+    Fuzzer { protocol, transport }.run(plan, grants.fake_folder(), expect_ok).findings
+  })
+}
+
+// With so few positions and details, they often repeat. Two of the details differ only in case.
+type Draws = List<(Few, Few)?> where it.size <= 16
+
+fn script_of(draws: Draws) -> Script {
+  draws.map(draw => draw.map(((at, way)) => Crash { at, detail: ["hung", "Hung", "reset"][way] }))
+}
+
+test "however a target crashes, each sequence's crash and each new detail gets just one finding" (
+  seed: Int,
+  draws: Draws,
+) {
+  (plan, script) = (Plan { seed, sequences: 2, length: 3 }, script_of(draws))
+  _ = fuzz_by_script(Plan { ..plan, sequences: 1 }, set_protocol, script)
+  first_runs = [0, FakeTarget.runs.size]
+  findings = fuzz_by_script(plan, set_protocol, script)
+  expect_saved(findings)
+
+  var count = 0, number = 0
+  for run in 0..FakeTarget.runs.size {
+    crash = crash_in(run, script) else continue
+    is_planned = first_runs.has(run)
+    if not is_planned and not has_new_detail(run, script) { continue }
+    index = if run < first_runs[1] { 0 } else { 1 }
+    number = if is_planned { 1 } else { number + 1 }
+    finding = findings.get(count) else panic("run {run}'s crash has no finding")
+    count += 1
+
+    expect finding.seed == seed and finding.index == index
+    expect finding.file == "crash-{seed}-{index}{if is_planned { "" } else { ".{number}" }}.json"
+    expect finding.original == FakeTarget.runs[run] and finding.original_detail == crash.detail
+    expect (finding.status.name == "met_while_shrinking") == not is_planned
+    expect is_planned or (finding.messages == finding.original and finding.detail == crash.detail)
+  }
+
+  expect findings.size == count
+}
