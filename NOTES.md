@@ -2,7 +2,6 @@
 
 ## Open questions about the spec
 - **What if the rerun crashes sooner?** That counts as crashing again, since a target that dies slowly is noticed at a different message each time. So one fluke at the first message can get a sequence called `shrunk`, with the fluke's detail, though the rest of it wasn't sent again. Asking for the same position would mark some real crashes as not reproduced.
-- **Which crashes have to be kept?** The spec saves one sequence for each that crashes. So the original and the smallest are kept, and the crashes of the candidates between them aren't, even if one was another bug.
 
 ## Rules that must always hold
 1. My target is only ever sent a legal path from the start state, even while a crash is being shrunk, and so is every prefix of what it's sent.
@@ -10,7 +9,7 @@
 3. A shrunk sequence is never longer than the original.
 4. A sequence that's called shrunk has crashed my target again when it was rerun.
 5. The same seed gives me the same sequences.
-6. A crash of one of my plan's sequences isn't lost, and a failure of my transport is never called a crash.
+6. A crash isn't lost: if a campaign crashed my target with some detail, a saved finding has that detail and the messages that gave it. Each of my plan's sequences that crashes gets a finding, and a failure of my transport is never called a crash.
 7. A fuzzer or a replay that was cut short never looks like one that passed.
 
 ## Other rules

@@ -53,8 +53,9 @@ pub data Fuzzer<Session: Owned, Reply: Owned> {
 }
 
 // Sends the plan's sequences. Each that crashes the target is shrunk and saved in the folder, which
-// is made if it's missing. If the transport or the folder fails, or the task is canceled, this
-// fails, and the crashes that were saved by then stay there.
+// is made if it's missing. A crash with a new detail that's met while shrinking is saved too. If
+// the transport or the folder fails, or the task is canceled, this fails, and the crashes that were
+// saved by then stay there.
 pub fn Fuzzer.run(
   self,
   plan: Plan,
@@ -93,7 +94,7 @@ pub fn Fuzzer.run(
     check,
   ]
 
-  var test_bench = bench.Bench.new(@protocol, @transport)
+  var test_bench = bench.Bench.new(@protocol, @transport, folder)
   campaign.run_plan(edit test_bench, plan, folder, check)
 }
 

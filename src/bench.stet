@@ -1,5 +1,7 @@
 // Runs sequences against the target, and keeps what has to be remembered from one run to the next.
 
+import grants
+import ./crash_log { CrashLog }
 import ./paths { Message, Step, is_legal, messages_of }
 import ./protocol { Protocol }
 import ./transport { Crash, Rejection, Transport, Verdict, deliver }
@@ -14,6 +16,7 @@ pub fn BadReply.messages(self) -> [Message] { @run.value[..@at + 1] }
 pub type Bench<Session: Owned, Reply: Owned> {
   pub readonly protocol: read Protocol,
   transport: read Transport<Session, Reply>,
+  pub crashes: CrashLog,
   pub readonly bad_replies: Map<Text, BadReply> = Map(),
 }
 
@@ -36,15 +39,18 @@ pub spec fn was_rerun(found: Reproduced) -> Bool {
 pub fn Bench.new(
   protocol: Protocol,
   transport: Transport<Session, Reply>,
+  folder: grants.Writable,
 ) -> Bench<Session, Reply> {
-  Bench { protocol, transport }
+  Bench { protocol, transport, crashes: CrashLog.new(folder) }
 }
 
+// Every run of a campaign is made here, so a crash is recorded before anything more is sent.
 pub fn Bench.run(edit self, steps: [Step], check: fn(Step, Reply) -> Verdict) -> Crash? {
   proved require is_legal(@protocol, steps)
   claim if succeeds and result is some(crash) { crash.at < steps.size }
 
   run = deliver(@transport, @protocol, steps, check)
+  if run.crash is some(crash) { @crashes.record(steps[..crash.at + 1], crash.detail) }
   @keep_bad_replies(steps, run.rejections)
   run.crash
 }

@@ -14,8 +14,8 @@ pub type Count = Size where it >= 1
 // A sequence has `length` messages, unless it comes to a state that has no way out.
 pub data Plan { seed: Int, sequences: Count = 100, length: Count = 50 }
 
-// There's a finding for each sequence that crashed, and a bad reply for each reason that the check
-// gave.
+// There's a finding for each sequence that crashed, followed by one for each new detail that was
+// met while shrinking it. There's a bad reply for each reason that the check gave.
 pub data Report { findings: List<Finding>, bad_replies: List<BadReply> }
 
 // All that the finding says about the target has really happened.
@@ -25,7 +25,7 @@ pub spec fn is_truthful(finding: Finding) -> Bool {
     and match finding.status {
       :shrunk => crashed_when_rerun(finding.messages, finding.detail)
       :not_reproduced => is_whole(finding) and survived(finding.original)
-      :unfinished => is_whole(finding)
+      :unfinished | :met_while_shrinking => is_whole(finding)
     }
 }
 
@@ -62,7 +62,7 @@ pub spec fn is_complete(plan: Plan, findings: [Finding]) -> Bool {
       }
     })
     and every fuzz_sequence returned answer {
-      if answer is some(found) {
+      every found in answer {
         any finding in findings { identical(finding, found) }
       }
     }
@@ -91,32 +91,33 @@ pub fn run_plan<Session: Owned, Reply: Owned>(
   folder.make_folders(".")
   var findings = List<Finding>()
   for index in 0..plan.sequences {
-    if fuzz_sequence(edit bench, plan, index, folder, check) is some(finding) {
-      findings.push(finding)
-    }
+    findings.append(fuzz_sequence(edit bench, plan, index, folder, check))
   }
 
   Report { findings, bad_replies: bench.bad_replies.values() }
 }
 
-// Sends one of the plan's sequences. If that crashes the target, it's shrunk and saved.
+// Sends one of the plan's sequences. If that crashes the target, it's shrunk and saved, and its
+// finding is returned, followed by those that were met while shrinking it.
 fn fuzz_sequence<Session: Owned, Reply: Owned>(
   edit bench: Bench<Session, Reply>,
   plan: Plan,
   index: Size,
   folder: grants.Writable,
   check: fn(Step, Reply) -> Verdict,
-) -> Finding? {
+) -> List<Finding> {
   claim if succeeds { deliver never failed }
   claim before save_new(finding) { is_truthful(finding) }
   claim before save_again(finding) { is_truthful(finding) }
-  claim if succeeds and result is some(finding) { is_truthful(finding) }
+  claim if succeeds {
+    every finding in result { is_truthful(finding) }
+  }
 
   // It sends the sequence that the seed gives, and any crash at all gets a finding.
   spec planned = walk(old bench.protocol, plan.seed, index, plan.length)
   claim before deliver(steps: sent) { deliver called or identical(sent, planned) }
-  claim if succeeds { deliver called and (result is not none) == has_seen_crash() }
-  claim if succeeds and result is some(finding) {
+  claim if succeeds { deliver called and result.is_empty() == not has_seen_crash() }
+  claim if succeeds and result.first() is some(finding) {
     finding.seed == plan.seed
       and finding.index == index
       and finding.original.size <= planned.size
@@ -126,7 +127,7 @@ fn fuzz_sequence<Session: Owned, Reply: Owned>(
   // Nothing more is sent until that crash has been saved, and the finished finding is saved too.
   claim before deliver { not has_seen_crash() or save_new returned _ }
   claim not has_seen_crash() or save_new called
-  claim if succeeds and result is some(finding) {
+  claim if succeeds and result.first() is some(finding) {
     not finding.status is :unfinished
       and any save_again(saved) returned _ { identical(saved, finding) }
   }
@@ -138,12 +139,9 @@ fn fuzz_sequence<Session: Owned, Reply: Owned>(
   }
 
   steps = walk(bench.protocol, plan.seed, index, plan.length)
-  crash = try bench.run(steps, check)
-  var finding = first_record(plan.seed, index, steps, crash)
-
-  // It's saved before it's shrunk, since the target may never come back from this crash. A cancel
-  // has to wait for that save.
-  as_cleanup(() => save_new(edit finding, folder))
+  bench.crashes.begin(plan.seed, index)
+  crash = bench.run(steps, check) else return []
+  var finding = bench.crashes.findings[0]
   if shrink(edit bench, steps, crash, check) is some(best) {
     finding = Finding {
       ..finding,
@@ -156,19 +154,5 @@ fn fuzz_sequence<Session: Owned, Reply: Owned>(
   }
 
   save_again(finding, folder)
-  finding
-}
-
-fn first_record(seed: Int, index: Size, steps: [Step], crash: Crash) -> Finding {
-  original = messages_of(steps[..crash.at + 1])
-  detail = crash.detail
-  Finding {
-    seed,
-    index,
-    status: :unfinished,
-    messages: original,
-    detail,
-    original,
-    original_detail: detail,
-  }
+  [finding].list() + bench.crashes.findings[1..]
 }

@@ -10,15 +10,17 @@ pub type Status =
   | shrunk  // `messages` crashed the target again when it was rerun.
   | not_reproduced  // The original didn't crash a second time, so it wasn't shrunk.
   | unfinished  // The fuzzer stopped before it had finished shrinking. Only a file can say this.
+  // A run that was shrinking another crash gave a new detail. It isn't shrunk.
+  | met_while_shrinking
 
 pub data Finding {
   seed: Int,
-  index: Size,  // Which of the seed's sequences crashed.
+  index: Size,  // Which of the seed's sequences crashed, or was being shrunk.
   status: Status,
   // The smallest sequence known to crash. Unless it's shrunk, that's the original.
   messages: List<Message>,
   detail: Text,
-  original: List<Message>,  // The sequence up to the message that first crashed the target.
+  original: List<Message>,  // What was sent, up to the message that first crashed the target.
   original_detail: Text,
   file: Text = "",  // Its name in the folder. The file itself leaves this out.
 }

@@ -1,4 +1,6 @@
+import grants
 import runs
+import system { FakeDisk }
 import ../seqfuzz { Bug, FakeTarget, Trigger, fake_transport }
 import ./paths { Message, trace_path }
 import ./transport { Outcome, Transport }
@@ -6,12 +8,14 @@ import ./protocol { Field, Kind, Protocol, Transition }
 import ./samples { file_server, login, outline, plain, write }
 
 with seqfuzz
+with Fs, Disk, FileInfo, FileControl = FakeDisk.new()
 
 // Sends the messages, which have to crash the target, and shrinks them.
 fn shrunk(protocol: Protocol, messages: [Message]) -> Text? {
   runs.keeping(() => {
     transport = fake_transport()
-    var bench = Bench.new(protocol, transport)
+    folder = grants.fake_folder()
+    var bench = Bench.new(protocol, transport, folder)
     steps = trace_path(protocol, messages)
     crash = bench.run(steps, (_, _) => :accept) else panic("the sequence doesn't crash")
     best = shrink(edit bench, steps, crash, (_, _) => :accept) else return none
@@ -132,7 +136,8 @@ test "two fields that must stay close don't keep it going forever" {
       send: (edit _, message) => crash_if_just_ahead(message),
     }
 
-    var bench = Bench.new(protocol, transport)
+    folder = grants.fake_folder()
+    var bench = Bench.new(protocol, transport, folder)
     expect shrink(edit bench, steps, Crash { at: 0, detail: "" }, (_, _) => :accept) is not none
   })
 }
