@@ -659,3 +659,43 @@ test "however a target crashes, each sequence's crash and each new detail gets j
 
   expect findings.size == count
 }
+
+const six_pings = Plan { seed: 1, sequences: 1, length: 6 }
+const real = Crash { at: 5, detail: "real" }
+const fluke = Crash { at: 0, detail: "fluke" }
+
+fn brief(finding: Finding) -> (Text, Text, Int, Text) {
+  (finding.file, finding.status.name, finding.messages.size, finding.detail)
+}
+
+fn run_sizes() -> List<Int> { FakeTarget.runs.map(run => Int(run.size)) }
+
+test "a rerun that a fluke cuts short is made once more" {
+  var script: Script = List.filled(100, some(real))
+  script[1] = fluke
+  findings = fuzz_by_script(six_pings, ping_protocol, script)
+  expect run_sizes()[..3] == [6, 1, 6]
+  expect findings.map(brief) == [
+    ("crash-1-0.json", "shrunk", 6, "real"),
+    ("crash-1-0.2.json", "met_while_shrinking", 1, "fluke"),
+  ]
+  expect_saved(findings)
+}
+
+test "a crash isn't reproduced if the rerun after a fluke survives, or is a fluke too" {
+  (third_run, size) = each((some(fluke), 1), (none, 6))
+  findings = fuzz_by_script(six_pings, ping_protocol, [real, fluke, third_run])
+  expect run_sizes() == [6, 1, size]
+  expect findings.map(brief) == [
+    ("crash-1-0.json", "not_reproduced", 6, "real"),
+    ("crash-1-0.2.json", "met_while_shrinking", 1, "fluke"),
+  ]
+  expect_saved(findings)
+}
+
+test "a rerun that crashes sooner in the same way is a slow death, and confirms the crash" {
+  script: Script = [Crash { at: 5, detail: "hung" }, Crash { at: 3, detail: "hung" }]
+  findings = fuzz_by_script(six_pings, ping_protocol, script)
+  expect findings.map(brief) == [("crash-1-0.json", "shrunk", 6, "hung")]
+  expect_saved(findings)
+}
