@@ -699,3 +699,52 @@ test "a rerun that crashes sooner in the same way is a slow death, and confirms 
   expect findings.map(brief) == [("crash-1-0.json", "shrunk", 6, "hung")]
   expect_saved(findings)
 }
+
+test "however a target crashes, a finding's own messages gave each of its details" (
+  seed: Int,
+  draws: Draws,
+) {
+  script = script_of(draws)
+  findings = fuzz_by_script(Plan { seed, sequences: 2, length: 3 }, set_protocol, script)
+  crashes = List.filled_by(
+    FakeTarget.runs.size,
+    run => (FakeTarget.runs[run], crash_in(run, script)?.detail),
+  )
+  for finding in findings {
+    expect crashes.has((finding.messages, finding.detail))
+    expect crashes.has((finding.original, finding.original_detail))
+  }
+}
+
+// Each crash is followed by one or two reruns. This reads those from what the target was sent.
+test "however a target crashes, what's called shrunk is the last crash that a rerun confirmed" (
+  seed: Int,
+  draws: Draws,
+) {
+  script = script_of(draws)
+  findings = fuzz_by_script(Plan { seed, sequences: 1, length: 3 }, set_protocol, script)
+  finding = findings.first() else return
+  var confirmed: (List<Message>, Text)? = none, run = 0
+  while run < FakeTarget.runs.size {
+    (messages, outcome) = (FakeTarget.runs[run], crash_in(run, script))
+    run += 1
+    crash = outcome else continue
+    for _ in 0..2 {
+      (resent, answer) = (FakeTarget.runs[run], crash_in(run, script))
+      run += 1
+      expect resent == messages[..if answer is some(again) { again.at + 1 } else { messages.size }]
+      again = answer else break
+      if resent == messages or again.detail == crash.detail {
+        confirmed = (messages, again.detail)
+        break
+      }
+    }
+
+    if confirmed is none {
+      expect finding.status == :not_reproduced and run == FakeTarget.runs.size
+      return
+    }
+  }
+
+  expect finding.status == :shrunk and (finding.messages, finding.detail) == confirmed
+}
