@@ -1,13 +1,13 @@
 # Notes
 
 ## Open questions about the spec
-- **What if the rerun crashes sooner?** That counts as crashing again, since a target that dies slowly is noticed at a different message each time. So one fluke at the first message can get a sequence called `shrunk`, with the fluke's detail, though the rest of it wasn't sent again. Asking for the same position would mark some real crashes as not reproduced.
+None.
 
 ## Rules that must always hold
 1. My target is only ever sent a legal path from the start state, even while a crash is being shrunk, and so is every prefix of what it's sent.
 2. No field is ever sent with a value outside the range that I declared.
 3. A shrunk sequence is never longer than the original.
-4. A sequence that's called shrunk has crashed my target again when it was rerun.
+4. A sequence that's called shrunk has crashed my target again when it was rerun, and its finding never takes its detail from a different crash that cut that rerun short.
 5. The same seed gives me the same sequences.
 6. A crash isn't lost: if a campaign crashed my target with some detail, a saved finding has that detail and the messages that gave it. Each of my plan's sequences that crashes gets a finding, and a failure of my transport is never called a crash.
 7. A fuzzer or a replay that was cut short never looks like one that passed.

@@ -69,7 +69,8 @@ fn Bench.keep_bad_replies(edit self, steps: [Step], rejections: [Rejection]) {
   for reason, at in sooner { @bad_replies[reason] = BadReply { reason, run, at } }
 }
 
-// Reruns the part of a sequence that had been sent when it crashed the target.
+// Reruns the part of a sequence that had been sent when it crashed the target. A rerun that a
+// fluke cuts short confirms nothing, and is made once more.
 pub fn Bench.reproduce(
   edit self,
   steps: [Step],
@@ -85,6 +86,14 @@ pub fn Bench.reproduce(
   claim if succeeds and result is some(found) { has_crashed(found.steps, found.detail) }
 
   sent = steps[..crash.at + 1]
-  again = try @run(sent, check)
-  Reproduced { steps: sent, detail: again.detail }
+  for _ in 0..2 {
+    again = try @run(sent, check)
+
+    // A slow death may be noticed sooner, but another crash that cuts the run short is a fluke.
+    if again.at == crash.at or again.detail == crash.detail {
+      return Reproduced { steps: sent, detail: again.detail }
+    }
+  }
+
+  none
 }

@@ -8,7 +8,7 @@ import ./paths { Message }
 
 pub type Status =
   | shrunk  // `messages` crashed the target again when it was rerun.
-  | not_reproduced  // The original didn't crash a second time, so it wasn't shrunk.
+  | not_reproduced  // No rerun confirmed the original's crash, so it wasn't shrunk.
   | unfinished  // The fuzzer stopped before it had finished shrinking. Only a file can say this.
   // A run that was shrinking another crash gave a new detail. It isn't shrunk.
   | met_while_shrinking

@@ -7,7 +7,7 @@ import ./paths { Step, is_legal }
 import ./protocol { Field }
 import ./transport { Crash, Verdict, deliver }
 
-// Returns the smallest sequence that it finds, or none if the original doesn't crash again.
+// Returns the smallest sequence that it finds, or none if no rerun confirms the original's crash.
 pub fn shrink<Session: Owned, Reply: Owned>(
   edit bench: Bench<Session, Reply>,
   original: [Step],
@@ -45,8 +45,8 @@ fn bulk(steps: [Step]) -> Int {
   steps.sum(step => 1 + step.message.fields.values().sum(magnitude_bits))
 }
 
-// Makes the candidate the best sequence if it crashes the target twice in a row. One crash could be
-// a fluke.
+// Makes the candidate the best sequence if it crashes the target, and a rerun confirms that. One
+// crash could be a fluke.
 fn adopt<Session: Owned, Reply: Owned>(
   edit bench: Bench<Session, Reply>,
   edit best: Reproduced,
