@@ -748,3 +748,38 @@ test "however a target crashes, what's called shrunk is the last crash that a re
 
   expect finding.status == :shrunk and (finding.messages, finding.detail) == confirmed
 }
+
+// It computes without any wait, so another task's cancel can only arrive after its crash.
+fn compute_and_crash(edit session: FakeSession, message: Message) -> Outcome<Text> {
+  _ = FakeTarget.send(edit session, message)
+  Sim.block_core(150)
+  :crash(if FakeTarget.runs.size == 1 { "boom" } else { "boom {FakeTarget.runs.size}" })
+}
+
+// Cancels the fuzzer from another task, which keeps making way until that's due.
+fn expect_cancel_once(is_due: concurrent fn() -> Bool) {
+  runs.keeping(() => {
+    transport = Transport { open: () => FakeTarget.open(), send: compute_and_crash }
+    fuzzer = Fuzzer { protocol: ping_protocol, transport }
+    expect tasks.cancel_when(
+      () => fuzzer.run(six_pings, grants.fake_folder(), expect_ok),
+      () => {
+        while not is_due() { _ = tasks.sleep(0s) }
+      },
+    ) fails io.Error { reason: :canceled, .. }
+  })
+}
+
+test "a crash isn't lost to a cancel that can only arrive after it" {
+  start = Clock.monotonic()
+  expect_cancel_once(() => Clock.monotonic() - start >= 50ms)
+  expect saved_findings().map(brief) == [("crash-1-0.json", "unfinished", 1, "boom")]
+}
+
+test "a crash that's met while shrinking isn't lost to such a cancel either" {
+  expect_cancel_once(() => FakeTarget.runs.get(1)?.size == 1)
+  expect saved_findings().map(brief).sorted() == [
+    ("crash-1-0.2.json", "met_while_shrinking", 1, "boom 2"),
+    ("crash-1-0.json", "unfinished", 1, "boom"),
+  ]
+}
