@@ -11,6 +11,9 @@ pub type CrashLog {
   pub readonly seed: Int = 0,
   pub readonly index: Size = 0,
   pub readonly findings: List<Finding> = [],
+  // The number in the last of their names. Each try at a name waits for the disk, and there may be
+  // thousands, so the search for a free one goes on from here.
+  last_number: Size = 0,
 }
 
 pub fn CrashLog.new(folder: grants.Writable) -> CrashLog { CrashLog { folder } }
@@ -20,6 +23,7 @@ pub fn CrashLog.begin(edit self, seed: Int, index: Size) {
   @seed = seed
   @index = index
   @findings = []
+  @last_number = 0
 }
 
 // A sequence's first crash is its own. Any later one was met while shrinking it, and only gets a
@@ -39,7 +43,7 @@ pub fn CrashLog.record(edit self, sent: [Step], detail: Text) {
   }
 
   // The target may never come back from this crash, so even a cancel has to wait for the save.
-  as_cleanup(() => save_new(edit finding, @folder))
+  @last_number = as_cleanup(() => save_new(edit finding, @folder, after: @last_number))
   @details.add(detail)
   @findings.push(finding)
 }

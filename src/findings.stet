@@ -31,8 +31,9 @@ pub Finding is Json {
 }
 
 // Saves a finding under a name that isn't taken, since a file from an earlier run of this seed may
-// be the only record of another crash.
-pub fn save_new(edit finding: Finding, folder: grants.Writable) {
+// be the only record of another crash. It tries the numbers above `after`, and returns the one
+// that it took.
+pub fn save_new(edit finding: Finding, folder: grants.Writable, after: Size = 0) -> Size {
   claim identical(finding, Finding { ..old finding, file: finding.file })
   claim never uses files except [grants.Writable.save_new]
   claim before grants.Writable.save_new(_, name, data) {
@@ -44,7 +45,7 @@ pub fn save_new(edit finding: Finding, folder: grants.Writable) {
   }
 
   stem = "crash-{finding.seed}-{finding.index}"
-  var attempt = 1
+  var attempt: Size = after + 1
   loop {
     finding.file = if attempt == 1 { "{stem}.json" } else { "{stem}.{attempt}.json" }
 
@@ -55,7 +56,7 @@ pub fn save_new(edit finding: Finding, folder: grants.Writable) {
       continue
     }
 
-    return
+    return attempt
   }
 }
 

@@ -22,7 +22,7 @@ fn saved(name: Str) -> Finding {
 
 test "a finding reads back as it was saved" (detail: Text) {
   var finding = found(detail)
-  save_new(edit finding, grants.fake_folder())
+  _ = save_new(edit finding, grants.fake_folder())
   expect finding.file == "crash--7-3.json" and saved(finding.file) == found(detail)
 }
 
@@ -32,8 +32,8 @@ test "each part of any finding is in its file" (finding: Finding) {
 
 test "a finding only ever replaces its own file" {
   var first = found("first"), second = found("second")
-  save_new(edit first, grants.fake_folder())
-  save_new(edit second, grants.fake_folder())
+  _ = save_new(edit first, grants.fake_folder())
+  _ = save_new(edit second, grants.fake_folder())
   second.status = :shrunk
   save_again(second, grants.fake_folder())
   expect saved("crash--7-3.json") == found("first")
@@ -45,7 +45,7 @@ test "saves that overlap in any way each get a file of their own" {
   findings = tasks.map_index(3, turn => {
     _ = tasks.sleep(gap * turn)
     var finding = found("{turn}")
-    save_new(edit finding, grants.fake_folder())
+    _ = save_new(edit finding, grants.fake_folder())
     save_again(finding, grants.fake_folder())
     finding
   })

@@ -24,16 +24,17 @@ fn ring(state_count: Size) -> Protocol {
 }
 
 // The target crashes once it has had this many messages with a positive value.
-fn send(edit count: Int, message: Message, capacity: Int) -> Outcome<Int> {
+fn send(edit count: Int, message: Message, capacity: Int, has_address: Bool) -> Outcome<Int> {
   if message.fields.get("n") is some(n) and n > 0 { count += 1 }
-  if count == capacity { :crash("full") } else { :reply(count) }
+  if count != capacity { return :reply(count) }
+  :crash(if has_address { "full at {Random.below(1 << 62)}" } else { "full" })
 }
 
-fn fuzz(protocol: Protocol, plan: Plan, capacity: Int) -> Report {
+fn fuzz(protocol: Protocol, plan: Plan, capacity: Int, has_address: Bool = false) -> Report {
   runs.keeping(() => {
     transport = Transport<Int, Int> {
       open: () => 0,
-      send: (edit count, message) => send(edit count, message, capacity),
+      send: (edit count, message) => send(edit count, message, capacity, has_address),
     }
 
     Fuzzer { protocol, transport }.run(plan, grants.writable("tmp/large"), (_, _) => :accept)
@@ -70,5 +71,13 @@ fn main() {
 
   // A crash that needs hundreds of messages.
   expect_shrunk_to(200, fuzz(protocol, Plan { seed: 1, sequences: 1, length: 100_000 }, 200))
+  io.remove_tree("tmp/large")
+
+  // A detail with an address in it, so that every crash while shrinking gets a file.
+  findings = fuzz(protocol, Plan { seed: 1, sequences: 1 }, 8, has_address: true).findings
+  if findings.size < 500 or io.list_names("tmp/large").size != findings.size {
+    panic("each of hundreds of crashes should have its own file")
+  }
+
   io.remove_tree("tmp/large")
 }
