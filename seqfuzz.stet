@@ -8,6 +8,7 @@ import grants
 import io
 import ./src/bench
 import ./src/campaign
+import ./src/crash_log
 import ./src/findings
 import ./src/paths
 import ./src/protocol
@@ -62,15 +63,23 @@ pub fn Fuzzer.run(
   folder: grants.Writable,
   check: readonly fn(Step, Reply) -> Verdict,
 ) -> Report fails error.Error | io.Error uses files, tasks {
-  // `deliver` only takes legal sequences, and this says whose rules they're legal by.
-  claim before transport.deliver(protocol: followed) { identical(followed, @protocol) }
+  // `deliver` only takes legal sequences, and this says whose rules they're legal by. And whichever
+  // run crashes the target, a finding with that detail is saved before anything more is sent.
+  claim before transport.deliver(protocol: followed) {
+    identical(followed, @protocol) and crash_log.has_lost_no_crash()
+  }
+
   claim never uses transport.send_one except [transport.deliver]
+
+  // The last run's crash is saved too, even if this fails, unless it's that save that fails.
+  claim findings.save_new failed _ or crash_log.has_lost_no_crash()
 
   // If the transport fails, so does this.
   claim if succeeds { transport.deliver never failed }
 
   // Each finding that's returned or saved is true. So one that's called shrunk is no longer than
-  // its original, and has crashed the target when it was rerun.
+  // its original, has crashed the target when it was rerun, and has a detail that its messages
+  // gave.
   claim if succeeds {
     every finding in result.findings { campaign.is_truthful(finding) }
   }

@@ -1,10 +1,11 @@
 // Runs sequences against the target, and keeps what has to be remembered from one run to the next.
 
 import grants
-import ./crash_log { CrashLog }
+import ./crash_log { CrashLog, has_logged, has_saved_each_crash }
+import ./findings { save_new }
 import ./paths { Message, Step, is_legal, messages_of }
 import ./protocol { Protocol }
-import ./transport { Crash, Rejection, Transport, Verdict, deliver }
+import ./transport { Crash, Rejection, Run, Transport, Verdict, deliver }
 
 // A reason that the check gave, for the reply to the message at `at` in a run. A run's bad replies
 // share its messages, since every reply may have a reason of its own.
@@ -36,6 +37,26 @@ pub spec fn was_rerun(found: Reproduced) -> Bool {
     and any Bench.reproduce returned answer { answer is some(same) and identical(same, found) }
 }
 
+// A run sent all of these steps, and the last of them crashed the target with this detail.
+pub spec fn was_given(found: Reproduced) -> Bool {
+  any deliver(steps: sent) returned run {
+    run.crash is some(crash)
+      and crash.at < sent.size
+      and identical(sent[..crash.at + 1], found.steps[..])
+      and crash.detail == found.detail
+  }
+}
+
+// A rerun of this many messages crashed at the last of them, or else with the same detail.
+pub spec fn confirms(rerun: Run, size: Int, detail: Text) -> Bool {
+  rerun.crash is some(crash) and (crash.at == size - 1 or crash.detail == detail)
+}
+
+// A run may begin: it follows this bench's protocol, and no crash is waiting to be saved.
+pub spec fn Bench.may_send(self, followed: Protocol) -> Bool {
+  identical(followed, @protocol) and has_saved_each_crash(@crashes.details)
+}
+
 pub fn Bench.new(
   protocol: Protocol,
   transport: Transport<Session, Reply>,
@@ -48,6 +69,8 @@ pub fn Bench.new(
 pub fn Bench.run(edit self, steps: [Step], check: fn(Step, Reply) -> Verdict) -> Crash? {
   proved require is_legal(@protocol, steps)
   claim if succeeds and result is some(crash) { crash.at < steps.size }
+  claim if succeeds { has_logged(old @crashes, @crashes) }
+  claim save_new failed _ or has_saved_each_crash(old @crashes.details)
 
   run = deliver(@transport, @protocol, steps, check)
   if run.crash is some(crash) { @crashes.record(steps[..crash.at + 1], crash.detail) }
@@ -83,7 +106,20 @@ pub fn Bench.reproduce(
   }
 
   // The very steps that are returned have just crashed the target.
-  claim if succeeds and result is some(found) { has_crashed(found.steps, found.detail) }
+  claim if succeeds and result is some(found) {
+    has_crashed(found.steps, found.detail) and (found.detail == crash.detail or was_given(found))
+  }
+
+  // It only gives up after a rerun that didn't confirm the crash.
+  claim if succeeds and result is none {
+    any deliver(steps: resent) returned run {
+      identical(resent, steps[..crash.at + 1]) and not confirms(run, resent.size, crash.detail)
+    }
+  }
+
+  claim if succeeds { deliver never failed and has_logged(old @crashes, @crashes) }
+  claim before deliver(protocol: followed) { (old self).may_send(followed) }
+  claim save_new failed _ or has_saved_each_crash(old @crashes.details)
 
   sent = steps[..crash.at + 1]
   for _ in 0..2 {

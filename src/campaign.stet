@@ -1,7 +1,10 @@
 // Sends a seed's sequences, and shrinks and saves each one that crashes the target.
 
 import grants
-import ./bench { BadReply, Bench, has_crashed, was_rerun }
+import ./bench { BadReply, Bench, confirms, has_crashed, was_rerun }
+import ./crash_log {
+  crashed_at_end_of, has_lost_no_crash, has_saved_each_crash, is_saved, is_whole,
+}
 import ./findings { Finding, save_again, save_new }
 import ./paths { Message, Step, carries, messages_of }
 import ./shrink { shrink }
@@ -21,26 +24,14 @@ pub data Report { findings: List<Finding>, bad_replies: List<BadReply> }
 // All that the finding says about the target has really happened.
 pub spec fn is_truthful(finding: Finding) -> Bool {
   crashed_at_end_of(finding.original, finding.original_detail)
+    and crashed_at_end_of(finding.messages, finding.detail)
     and finding.messages.size <= finding.original.size
     and match finding.status {
       :shrunk => crashed_when_rerun(finding.messages, finding.detail)
-      :not_reproduced => is_whole(finding) and survived(finding.original)
+      :not_reproduced =>
+        is_whole(finding) and was_not_confirmed(finding.original, finding.original_detail)
       :unfinished | :met_while_shrinking => is_whole(finding)
     }
-}
-
-spec fn is_whole(finding: Finding) -> Bool {
-  identical(finding.messages, finding.original) and finding.detail == finding.original_detail
-}
-
-// A run sent these messages, and the target crashed at the last of them.
-spec fn crashed_at_end_of(messages: [Message], detail: Text) -> Bool {
-  any deliver(steps: sent) returned run {
-    run.crash is some(crash)
-      and crash.at < sent.size
-      and carries(sent[..crash.at + 1], messages)
-      and crash.detail == detail
-  }
 }
 
 spec fn crashed_when_rerun(messages: [Message], detail: Text) -> Bool {
@@ -49,8 +40,10 @@ spec fn crashed_when_rerun(messages: [Message], detail: Text) -> Bool {
   }
 }
 
-spec fn survived(messages: [Message]) -> Bool {
-  any deliver(steps: sent) returned run { carries(sent, messages) and run.crash is none }
+spec fn was_not_confirmed(messages: [Message], detail: Text) -> Bool {
+  any deliver(steps: sent) returned run {
+    carries(sent, messages) and not confirms(run, sent.size, detail)
+  }
 }
 
 // Each of the plan's sequences was fuzzed once, and these are the findings that they gave.
@@ -79,6 +72,7 @@ pub fn run_plan<Session: Owned, Reply: Owned>(
   folder: grants.Writable,
   check: fn(Step, Reply) -> Verdict,
 ) -> Report {
+  proved require bench.crashes.details.is_empty()
   claim if succeeds { deliver never failed }
   claim before save_new(finding) { is_truthful(finding) }
   claim before save_again(finding) { is_truthful(finding) }
@@ -87,10 +81,18 @@ pub fn run_plan<Session: Owned, Reply: Owned>(
   }
 
   claim if succeeds { is_complete(plan, result.findings) }
+  claim before deliver(protocol: followed) {
+    identical(followed, old bench.protocol) and has_lost_no_crash()
+  }
+
+  claim save_new failed _ or has_lost_no_crash()
 
   folder.make_folders(".")
   var findings = List<Finding>()
   for index in 0..plan.sequences {
+    invariant has_lost_no_crash()
+    invariant every detail in bench.crashes.details { is_saved(detail) }
+
     findings.append(fuzz_sequence(edit bench, plan, index, folder, check))
   }
 
@@ -132,10 +134,31 @@ fn fuzz_sequence<Session: Owned, Reply: Owned>(
       and any save_again(saved) returned _ { identical(saved, finding) }
   }
 
-  // The only file that it replaces is the one that it made, and it does that once.
+  // The same goes for each crash that's met while shrinking, if its detail is new.
+  claim before deliver(protocol: followed) { (old bench).may_send(followed) }
+  claim save_new failed _ or has_saved_each_crash(old bench.crashes.details)
+  claim if succeeds {
+    has_saved_each_crash(old bench.crashes.details) and every detail in bench.crashes.details {
+      (old bench.crashes.details).has(detail) or is_saved(detail)
+    }
+  }
+
+  claim if succeeds {
+    every at in 1..result.size {
+      result[at].status is :met_while_shrinking
+        and any save_new(saved) returned _ { identical(saved, result[at]) }
+    }
+  }
+
+  // The only file that it replaces is the one that it made for the sequence's own crash. It does
+  // that once, and keeps the original.
   claim save_again.calls.size <= 1
   claim before save_again(finding) {
-    any save_new(saved) returned _ { saved.file == finding.file }
+    any save_new(saved) returned _ {
+      saved.file == finding.file
+        and identical(saved.original, finding.original)
+        and saved.original_detail == finding.original_detail
+    }
   }
 
   steps = walk(bench.protocol, plan.seed, index, plan.length)

@@ -1,8 +1,9 @@
 // Decides which of a campaign's crashes get a finding, and saves each of those as it happens.
 
 import grants
-import ./findings { Finding, save_new }
-import ./paths { Step, messages_of }
+import ./findings { Finding, Status, save_new }
+import ./paths { Message, Step, carries, messages_of }
+import ./transport { deliver }
 
 pub type CrashLog {
   folder: read grants.Writable,
@@ -14,6 +15,59 @@ pub type CrashLog {
   // The number in the last of their names. Each try at a name waits for the disk, and there may be
   // thousands, so the search for a free one goes on from here.
   last_number: Size = 0,
+}
+
+// A run sent these messages, and the target crashed at the last of them.
+pub spec fn crashed_at_end_of(messages: [Message], detail: Text) -> Bool {
+  any deliver(steps: sent) returned run {
+    run.crash is some(crash)
+      and crash.at < sent.size
+      and carries(sent[..crash.at + 1], messages)
+      and crash.detail == detail
+  }
+}
+
+pub spec fn is_whole(finding: Finding) -> Bool {
+  identical(finding.messages, finding.original) and finding.detail == finding.original_detail
+}
+
+pub spec fn is_saved(detail: Text) -> Bool {
+  any save_new(finding) returned _ { finding.original_detail == detail }
+}
+
+// Each crash so far has a saved finding with its detail.
+pub spec fn has_lost_no_crash() -> Bool {
+  every detail: Text { not has_crashed_with(detail) or is_saved(detail) }
+}
+
+// The same for a part of a campaign, which needn't save the details that were known as it began.
+pub spec fn has_saved_each_crash(known: Set<Text>) -> Bool {
+  every detail: Text {
+    not has_crashed_with(detail) or known.has(detail) or is_saved(detail)
+  }
+}
+
+spec fn has_crashed_with(detail: Text) -> Bool {
+  any deliver returned run { run.crash is some(crash) and crash.detail == detail }
+}
+
+// The log has only grown, by crashes that really happened and were saved, and it has missed none.
+pub spec fn has_logged(earlier: CrashLog, now: CrashLog) -> Bool {
+  now.seed == earlier.seed
+    and now.index == earlier.index
+    and now.findings.size >= earlier.findings.size
+    and (every at, finding in now.findings {
+      if at < earlier.findings.size {
+        identical(finding, earlier.findings[at])
+      } else {
+        finding.status == (if at == 0 { Status.unfinished } else { :met_while_shrinking })
+          and is_whole(finding)
+          and crashed_at_end_of(finding.original, finding.original_detail)
+          and any save_new(saved) returned _ { identical(saved, finding) }
+      }
+    })
+    and (every detail in now.details { earlier.details.has(detail) or is_saved(detail) })
+    and has_saved_each_crash(earlier.details)
 }
 
 pub fn CrashLog.new(folder: grants.Writable) -> CrashLog { CrashLog { folder } }

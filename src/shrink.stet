@@ -1,7 +1,9 @@
 // Shrinks a sequence that crashes the target, by dropping and simplifying its messages.
 
-import ./bench { Bench, Reproduced, was_rerun }
+import ./bench { Bench, Reproduced, confirms, was_given, was_rerun }
 import ./candidates { has_field, with_value, without }
+import ./crash_log { has_logged, has_saved_each_crash }
+import ./findings { save_new }
 import ./mutate { magnitude_bits, simplest_value }
 import ./paths { Step, is_legal }
 import ./protocol { Field }
@@ -15,20 +17,30 @@ pub fn shrink<Session: Owned, Reply: Owned>(
   check: fn(Step, Reply) -> Verdict,
 ) -> Reproduced? {
   proved require is_legal(bench.protocol, original) and crash.at < original.size
-  claim if succeeds { deliver never failed }
+  claim if succeeds {
+    deliver never failed and has_logged(old bench.crashes, bench.crashes)
+  }
+
+  claim before deliver(protocol: followed) { (old bench).may_send(followed) }
+  claim save_new failed _ or has_saved_each_crash(old bench.crashes.details)
   claim if succeeds and result is some(best) {
-    is_legal(bench.protocol, best.steps) and best.steps.size <= crash.at + 1 and was_rerun(best)
+    is_legal(bench.protocol, best.steps)
+      and best.steps.size <= crash.at + 1
+      and was_rerun(best)
+      and (was_given(best)
+        or (identical(best.steps[..], original[..crash.at + 1]) and best.detail == crash.detail))
   }
 
   claim if succeeds and result is none {
     any deliver(steps: sent) returned run {
-      identical(sent, original[..crash.at + 1]) and run.crash is none
+      identical(sent, original[..crash.at + 1]) and not confirms(run, sent.size, crash.detail)
     }
   }
 
   var best = try bench.reproduce(original, crash, check)
   loop {
     invariant is_legal(bench.protocol, best.steps) and best.steps.size <= crash.at + 1
+    invariant deliver never failed and has_logged(old bench.crashes, bench.crashes)
 
     before = bulk(best.steps)
     drop_chunks(edit bench, edit best, check)
@@ -55,8 +67,13 @@ fn adopt<Session: Owned, Reply: Owned>(
 ) -> Bool {
   proved require is_legal(bench.protocol, candidate)
   claim if succeeds {
-    deliver never failed and (identical(best, old best) or was_rerun(best))
+    deliver never failed
+      and (identical(best, old best) or (was_rerun(best) and was_given(best)))
+      and has_logged(old bench.crashes, bench.crashes)
   }
+
+  claim before deliver(protocol: followed) { (old bench).may_send(followed) }
+  claim save_new failed _ or has_saved_each_crash(old bench.crashes.details)
 
   claim if succeeds and result {
     is_legal(bench.protocol, best.steps)
@@ -80,8 +97,13 @@ fn drop_chunks<Session: Owned, Reply: Owned>(
 ) {
   proved require is_legal(bench.protocol, best.steps)
   claim if succeeds {
-    deliver never failed and (identical(best, old best) or was_rerun(best))
+    deliver never failed
+      and (identical(best, old best) or (was_rerun(best) and was_given(best)))
+      and has_logged(old bench.crashes, bench.crashes)
   }
+
+  claim before deliver(protocol: followed) { (old bench).may_send(followed) }
+  claim save_new failed _ or has_saved_each_crash(old bench.crashes.details)
 
   claim is_legal(bench.protocol, best.steps) and best.steps.size <= old best.steps.size
 
@@ -110,8 +132,13 @@ fn drop_loops<Session: Owned, Reply: Owned>(
 ) {
   proved require is_legal(bench.protocol, best.steps)
   claim if succeeds {
-    deliver never failed and (identical(best, old best) or was_rerun(best))
+    deliver never failed
+      and (identical(best, old best) or (was_rerun(best) and was_given(best)))
+      and has_logged(old bench.crashes, bench.crashes)
   }
+
+  claim before deliver(protocol: followed) { (old bench).may_send(followed) }
+  claim save_new failed _ or has_saved_each_crash(old bench.crashes.details)
 
   claim is_legal(bench.protocol, best.steps) and best.steps.size <= old best.steps.size
 
@@ -141,8 +168,13 @@ fn simplify_fields<Session: Owned, Reply: Owned>(
 ) {
   proved require is_legal(bench.protocol, best.steps)
   claim if succeeds {
-    deliver never failed and (identical(best, old best) or was_rerun(best))
+    deliver never failed
+      and (identical(best, old best) or (was_rerun(best) and was_given(best)))
+      and has_logged(old bench.crashes, bench.crashes)
   }
+
+  claim before deliver(protocol: followed) { (old bench).may_send(followed) }
+  claim save_new failed _ or has_saved_each_crash(old bench.crashes.details)
 
   claim is_legal(bench.protocol, best.steps) and best.steps.size <= old best.steps.size
 
@@ -174,8 +206,13 @@ fn simplify_field<Session: Owned, Reply: Owned>(
   proved require is_legal(bench.protocol, best.steps) and at < best.steps.size
   proved require has_field(bench.protocol, best.steps[at].message.kind, field)
   claim if succeeds {
-    deliver never failed and (identical(best, old best) or was_rerun(best))
+    deliver never failed
+      and (identical(best, old best) or (was_rerun(best) and was_given(best)))
+      and has_logged(old bench.crashes, bench.crashes)
   }
+
+  claim before deliver(protocol: followed) { (old bench).may_send(followed) }
+  claim save_new failed _ or has_saved_each_crash(old bench.crashes.details)
 
   claim is_legal(bench.protocol, best.steps) and best.steps.size <= old best.steps.size
   claim if at < best.steps.size {
