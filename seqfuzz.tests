@@ -574,6 +574,22 @@ test "a detail that an earlier sequence met isn't new" {
   expect FakeTarget.runs.map(run => outline(run)).has("set(240)")
 }
 
+test "fuzzers that share a folder and a seed each keep the crashes that they meet" {
+  FakeTarget.bugs = three_bugs()
+  gap = Duration.from_ms(each(0..40))
+  reports = tasks.map_index(3, turn => {
+    _ = tasks.sleep(gap * turn)
+    fuzz(Plan { seed: 5, sequences: 1, length: 1 }, set_protocol)
+  })
+
+  for report in reports {
+    expect report.findings.map(each => each.original_detail)
+      == ["overflow", "stack smash", "assert"]
+  }
+
+  expect_saved(reports.flat_map(report => report.findings))
+}
+
 // How a flaky target crashes in each run, whatever it's sent. It survives any run that ends before
 // that crash's position, and all those that come after the script's end.
 type Script = List<Crash?>
