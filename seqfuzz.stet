@@ -54,17 +54,20 @@ pub data Fuzzer<Session: Owned, Reply: Owned> {
 }
 
 // Sends the plan's sequences. Each that crashes the target is shrunk and saved in the folder, which
-// is made if it's missing. A crash with a new detail that's met while shrinking is saved too. If
+// is made if it's missing. A new bug that's met while shrinking is saved too. If
 // the transport or the folder fails, or the task is canceled, this fails, and the crashes that were
 // saved by then stay there.
+//
+// `name_bug` is given each crash's detail, and crashes that get equal names are the same bug.
 pub fn Fuzzer.run(
   self,
   plan: Plan,
   folder: grants.Writable,
   check: readonly fn(Step, Reply) -> Verdict,
+  name_bug: readonly fn(Text) -> Text = whole_detail,
 ) -> Report fails error.Error | io.Error uses files, tasks {
   // `deliver` only takes legal sequences, and this says whose rules they're legal by. And whichever
-  // run crashes the target, a finding with that detail is saved before anything more is sent.
+  // run crashes the target, a finding with that bug is saved before anything more is sent.
   claim before transport.deliver(protocol: followed) {
     identical(followed, @protocol) and crash_log.has_lost_no_crash()
   }
@@ -92,7 +95,7 @@ pub fn Fuzzer.run(
   claim if succeeds { campaign.is_complete(plan, result.findings) }
   claim never uses transport.deliver except [campaign.fuzz_sequence]
 
-  // Nothing removes or overwrites a saved crash. The transport and the check may use files of their
+  // Nothing removes or overwrites a saved crash. The application's own code may use files of its
   // own.
   claim never uses findings.save_again except [campaign.fuzz_sequence]
   claim never uses files except [
@@ -101,11 +104,15 @@ pub fn Fuzzer.run(
     findings.save_again,
     self,
     check,
+    name_bug,
   ]
 
   var test_bench = bench.Bench.new(@protocol, @transport, folder)
-  campaign.run_plan(edit test_bench, plan, folder, check)
+  campaign.run_plan(edit test_bench, plan, folder, check, name_bug)
 }
+
+// With no other naming, each detail is a bug of its own.
+pub fn whole_detail(detail: Text) -> Text { detail }
 
 // Sends these messages once. If they aren't a legal path, it fails without sending any.
 pub fn Fuzzer.replay(self, messages: [Message], check: readonly fn(Step, Reply) -> Verdict) -> Run

@@ -574,6 +574,38 @@ test "a detail that an earlier sequence met isn't new" {
   expect FakeTarget.runs.map(run => outline(run)).has("set(240)")
 }
 
+const one_set = Plan { seed: 5, sequences: 1, length: 1 }
+
+fn before_at(detail: Str) -> Text { detail.cut_text(" at ").0 }
+
+// Each detail ends in the number of its run, counting from 1, as another might in an address.
+fn send_with_address(edit session: FakeSession, message: Message) -> Outcome<Text> {
+  outcome = FakeTarget.send(edit session, message)
+  if outcome is :crash(detail) { :crash("{detail} at {FakeTarget.runs.size}") } else { outcome }
+}
+
+fn fuzz_with_addresses(name_bug: readonly fn(Text) -> Text) -> Report {
+  FakeTarget.bugs = three_bugs()
+  runs.keeping(() => {
+    transport = Transport { open: () => FakeTarget.open(), send: send_with_address }
+    fuzzer = Fuzzer { protocol: set_protocol, transport }
+    fuzzer.run(one_set, grants.fake_folder(), expect_ok, name_bug)
+  })
+}
+
+test "crashes with equal names are one bug, and their details are kept whole" {
+  findings = fuzz_with_addresses(before_at).findings
+  expect findings.map(each => each.bug) == ["overflow", "stack smash", "assert"]
+  expect findings.map(each => each.original_detail)[..2] == ["overflow at 1", "stack smash at 4"]
+  expect_saved(findings)
+}
+
+test "with no naming, a bug's name is its detail" {
+  FakeTarget.bugs = three_bugs()
+  expect fuzz(one_set, set_protocol).findings.map(each => each.bug)
+    == ["overflow", "stack smash", "assert"]
+}
+
 test "fuzzers that share a folder and a seed each keep the crashes that they meet" {
   FakeTarget.bugs = three_bugs()
   gap = Duration.from_ms(each(0..40))

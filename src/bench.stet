@@ -1,11 +1,11 @@
 // Runs sequences against the target, and keeps what has to be remembered from one run to the next.
 
 import grants
-import ./crash_log { CrashLog, has_logged, has_saved_each_crash }
+import ./crash_log { CrashLog, NamedCrash, bug_of, has_logged, has_saved_each_crash }
 import ./findings { save_new }
 import ./paths { Message, Step, is_legal, messages_of }
 import ./protocol { Protocol }
-import ./transport { Crash, Rejection, Run, Transport, Verdict, deliver }
+import ./transport { Rejection, Run, Transport, Verdict, deliver }
 
 // A reason that the check gave, for the reply to the message at `at` in a run. A run's bad replies
 // share its messages, since every reply may have a reason of its own.
@@ -54,7 +54,7 @@ pub spec fn confirms(rerun: Run, size: Int, detail: Text) -> Bool {
 
 // A run may begin: it follows this bench's protocol, and no crash is waiting to be saved.
 pub spec fn Bench.may_send(self, followed: Protocol) -> Bool {
-  identical(followed, @protocol) and has_saved_each_crash(@crashes.details)
+  identical(followed, @protocol) and has_saved_each_crash(@crashes.bugs)
 }
 
 pub fn Bench.new(
@@ -66,16 +66,23 @@ pub fn Bench.new(
 }
 
 // Every run of a campaign is made here, so a crash is recorded before anything more is sent.
-pub fn Bench.run(edit self, steps: [Step], check: fn(Step, Reply) -> Verdict) -> Crash? {
+pub fn Bench.run(
+  edit self,
+  steps: [Step],
+  check: fn(Step, Reply) -> Verdict,
+  name_bug: fn(Text) -> Text,
+) -> NamedCrash? {
   proved require is_legal(@protocol, steps)
   claim if succeeds and result is some(crash) { crash.at < steps.size }
   claim if succeeds { has_logged(old @crashes, @crashes) }
-  claim save_new failed _ or has_saved_each_crash(old @crashes.details)
+  claim save_new failed _ or has_saved_each_crash(old @crashes.bugs)
 
   run = deliver(@transport, @protocol, steps, check)
-  if run.crash is some(crash) { @crashes.record(steps[..crash.at + 1], crash.detail) }
   @keep_bad_replies(steps, run.rejections)
-  run.crash
+  crash = try run.crash
+  bug = bug_of(crash.detail, name_bug)
+  @crashes.record(steps[..crash.at + 1], crash.detail, bug)
+  NamedCrash { at: crash.at, detail: crash.detail, bug }
 }
 
 // Keeps each reason that's new, or that this run got sooner than any other.
@@ -97,8 +104,9 @@ fn Bench.keep_bad_replies(edit self, steps: [Step], rejections: [Rejection]) {
 pub fn Bench.reproduce(
   edit self,
   steps: [Step],
-  crash: Crash,
+  crash: NamedCrash,
   check: fn(Step, Reply) -> Verdict,
+  name_bug: fn(Text) -> Text,
 ) -> Reproduced? {
   proved require is_legal(@protocol, steps) and crash.at < steps.size
   claim if succeeds and result is some(found) {
@@ -119,11 +127,11 @@ pub fn Bench.reproduce(
 
   claim if succeeds { deliver never failed and has_logged(old @crashes, @crashes) }
   claim before deliver(protocol: followed) { (old self).may_send(followed) }
-  claim save_new failed _ or has_saved_each_crash(old @crashes.details)
+  claim save_new failed _ or has_saved_each_crash(old @crashes.bugs)
 
   sent = steps[..crash.at + 1]
   for _ in 0..2 {
-    again = try @run(sent, check)
+    again = try @run(sent, check, name_bug)
 
     // A slow death may be noticed sooner, but another crash that cuts the run short is a fluke.
     if again.at == crash.at or again.detail == crash.detail {

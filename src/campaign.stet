@@ -17,7 +17,7 @@ pub type Count = Size where it >= 1
 // A sequence has `length` messages, unless it comes to a state that has no way out.
 pub data Plan { seed: Int, sequences: Count = 100, length: Count = 50 }
 
-// There's a finding for each sequence that crashed, followed by one for each new detail that was
+// There's a finding for each sequence that crashed, followed by one for each new bug that was
 // met while shrinking it. There's a bad reply for each reason that the check gave.
 pub data Report { findings: List<Finding>, bad_replies: List<BadReply> }
 
@@ -71,8 +71,9 @@ pub fn run_plan<Session: Owned, Reply: Owned>(
   plan: Plan,
   folder: grants.Writable,
   check: fn(Step, Reply) -> Verdict,
+  name_bug: fn(Text) -> Text,
 ) -> Report {
-  proved require bench.crashes.details.is_empty()
+  proved require bench.crashes.bugs.is_empty()
   claim if succeeds { deliver never failed }
   claim before save_new(finding) { is_truthful(finding) }
   claim before save_again(finding) { is_truthful(finding) }
@@ -91,9 +92,9 @@ pub fn run_plan<Session: Owned, Reply: Owned>(
   var findings = List<Finding>()
   for index in 0..plan.sequences {
     invariant has_lost_no_crash()
-    invariant every detail in bench.crashes.details { is_saved(detail) }
+    invariant every bug in bench.crashes.bugs { is_saved(bug) }
 
-    findings.append(fuzz_sequence(edit bench, plan, index, folder, check))
+    findings.append(fuzz_sequence(edit bench, plan, index, folder, check, name_bug))
   }
 
   Report { findings, bad_replies: bench.bad_replies.values() }
@@ -107,6 +108,7 @@ fn fuzz_sequence<Session: Owned, Reply: Owned>(
   index: Size,
   folder: grants.Writable,
   check: fn(Step, Reply) -> Verdict,
+  name_bug: fn(Text) -> Text,
 ) -> List<Finding> {
   claim if succeeds { deliver never failed }
   claim before save_new(finding) { is_truthful(finding) }
@@ -134,13 +136,12 @@ fn fuzz_sequence<Session: Owned, Reply: Owned>(
       and any save_again(saved) returned _ { identical(saved, finding) }
   }
 
-  // The same goes for each crash that's met while shrinking, if its detail is new.
+  // The same goes for each crash that's met while shrinking, if its bug is new.
   claim before deliver(protocol: followed) { (old bench).may_send(followed) }
-  claim save_new failed _ or has_saved_each_crash(old bench.crashes.details)
+  claim save_new failed _ or has_saved_each_crash(old bench.crashes.bugs)
   claim if succeeds {
-    has_saved_each_crash(old bench.crashes.details) and every detail in bench.crashes.details {
-      (old bench.crashes.details).has(detail) or is_saved(detail)
-    }
+    has_saved_each_crash(old bench.crashes.bugs)
+      and every bug in bench.crashes.bugs { (old bench.crashes.bugs).has(bug) or is_saved(bug) }
   }
 
   claim if succeeds {
@@ -163,9 +164,9 @@ fn fuzz_sequence<Session: Owned, Reply: Owned>(
 
   steps = walk(bench.protocol, plan.seed, index, plan.length)
   bench.crashes.begin(plan.seed, index)
-  crash = bench.run(steps, check) else return []
+  crash = bench.run(steps, check, name_bug) else return []
   var finding = bench.crashes.findings[0]
-  if shrink(edit bench, steps, crash, check) is some(best) {
+  if shrink(edit bench, steps, crash, check, name_bug) is some(best) {
     finding = Finding {
       ..finding,
       status: :shrunk,

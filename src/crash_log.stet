@@ -5,9 +5,15 @@ import ./findings { Finding, Status, save_new }
 import ./paths { Message, Step, carries, messages_of }
 import ./transport { deliver }
 
+// A run's crash, with the name of its bug.
+pub data NamedCrash { at: Size, detail: Text, bug: Text }
+
+// A claim can't ask about a function parameter, so it asks about this.
+pub fn bug_of(detail: Text, name_bug: fn(Text) -> Text) -> Text { name_bug(detail) }
+
 pub type CrashLog {
   folder: read grants.Writable,
-  pub readonly details: Set<Text> = Set(),  // All that the campaign has saved.
+  pub readonly bugs: Set<Text> = Set(),  // All that the campaign has saved.
   // The sequence that's being fuzzed, and its findings as they were first saved. Its own is first.
   pub readonly seed: Int = 0,
   pub readonly index: Size = 0,
@@ -31,20 +37,28 @@ pub spec fn is_whole(finding: Finding) -> Bool {
   identical(finding.messages, finding.original) and finding.detail == finding.original_detail
 }
 
-pub spec fn is_saved(detail: Text) -> Bool {
-  any save_new(finding) returned _ { finding.original_detail == detail }
+// The application has said that a crash with this detail is this bug.
+pub spec fn is_named(detail: Text, bug: Text) -> Bool {
+  any bug_of(detail: given) returned name { given == detail and name == bug }
 }
 
-// Each crash so far has a saved finding with its detail.
+pub spec fn is_saved(bug: Text) -> Bool {
+  any save_new(finding) returned _ { finding.bug == bug }
+}
+
+// Each crash so far has been named, and each of those bugs has a saved finding.
 pub spec fn has_lost_no_crash() -> Bool {
-  every detail: Text { not has_crashed_with(detail) or is_saved(detail) }
+  has_named_each_crash() and every bug: Text { not bug_of returned bug or is_saved(bug) }
 }
 
-// The same for a part of a campaign, which needn't save the details that were known as it began.
+// The same for a part of a campaign, which needn't save the bugs that were known as it began.
 pub spec fn has_saved_each_crash(known: Set<Text>) -> Bool {
-  every detail: Text {
-    not has_crashed_with(detail) or known.has(detail) or is_saved(detail)
-  }
+  has_named_each_crash()
+    and every bug: Text { not bug_of returned bug or known.has(bug) or is_saved(bug) }
+}
+
+spec fn has_named_each_crash() -> Bool {
+  every detail: Text { not has_crashed_with(detail) or bug_of(detail) returned _ }
 }
 
 spec fn has_crashed_with(detail: Text) -> Bool {
@@ -63,11 +77,12 @@ pub spec fn has_logged(earlier: CrashLog, now: CrashLog) -> Bool {
         finding.status == (if at == 0 { Status.unfinished } else { :met_while_shrinking })
           and is_whole(finding)
           and crashed_at_end_of(finding.original, finding.original_detail)
+          and is_named(finding.original_detail, finding.bug)
           and any save_new(saved) returned _ { identical(saved, finding) }
       }
     })
-    and (every detail in now.details { earlier.details.has(detail) or is_saved(detail) })
-    and has_saved_each_crash(earlier.details)
+    and (every bug in now.bugs { earlier.bugs.has(bug) or is_saved(bug) })
+    and has_saved_each_crash(earlier.bugs)
 }
 
 pub fn CrashLog.new(folder: grants.Writable) -> CrashLog { CrashLog { folder } }
@@ -81,15 +96,16 @@ pub fn CrashLog.begin(edit self, seed: Int, index: Size) {
 }
 
 // A sequence's first crash is its own. Any later one was met while shrinking it, and only gets a
-// finding if its detail is new.
-pub fn CrashLog.record(edit self, sent: [Step], detail: Text) {
+// finding if its bug is new.
+pub fn CrashLog.record(edit self, sent: [Step], detail: Text, bug: Text) {
   is_own = @findings.is_empty()
-  if not is_own and @details.has(detail) { return }
+  if not is_own and @bugs.has(bug) { return }
   messages = messages_of(sent)
   var finding = Finding {
     seed: @seed,
     index: @index,
     status: if is_own { :unfinished } else { :met_while_shrinking },
+    bug,
     messages,
     detail,
     original: messages,
@@ -98,6 +114,6 @@ pub fn CrashLog.record(edit self, sent: [Step], detail: Text) {
 
   // The target may never come back from this crash, so even a cancel has to wait for the save.
   @last_number = as_cleanup(() => save_new(edit finding, @folder, after: @last_number))
-  @details.add(detail)
+  @bugs.add(bug)
   @findings.push(finding)
 }

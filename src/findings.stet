@@ -10,13 +10,14 @@ pub type Status =
   | shrunk  // `messages` crashed the target again when it was rerun.
   | not_reproduced  // No rerun confirmed the original's crash, so it wasn't shrunk.
   | unfinished  // The fuzzer stopped before it had finished shrinking. Only a file can say this.
-  // A run that was shrinking another crash gave a new detail. It isn't shrunk.
+  // A run that was shrinking another crash met a new bug. It isn't shrunk.
   | met_while_shrinking
 
 pub data Finding {
   seed: Int,
   index: Size,  // Which of the seed's sequences crashed, or was being shrunk.
   status: Status,
+  bug: Text = "",  // It's empty in a file that was saved before bugs had names.
   // The smallest sequence known to crash. Unless it's shrunk, that's the original.
   messages: List<Message>,
   detail: Text,

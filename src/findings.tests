@@ -52,3 +52,23 @@ test "saves that overlap in any way each get a file of their own" {
 
   for turn, finding in findings { expect saved(finding.file) == found("{turn}") }
 }
+
+test "a file from before bugs had names still reads, with an empty bug" {
+  text = """
+    \{
+      "seed": 5, "index": 0, "status": "shrunk",
+      "messages": [\{"kind": "ping", "fields": \{}}], "detail": "assert",
+      "original": [\{"kind": "quit", "fields": \{}}], "original_detail": "overflow"
+    }
+    """
+  expect json.decode_strict<Finding>(text) == Finding {
+    seed: 5,
+    index: 0,
+    status: :shrunk,
+    bug: "",
+    messages: [plain("ping")],
+    detail: "assert",
+    original: [plain("quit")],
+    original_detail: "overflow",
+  }
+}

@@ -2,19 +2,20 @@
 
 import ./bench { Bench, Reproduced, confirms, was_given, was_rerun }
 import ./candidates { has_field, with_value, without }
-import ./crash_log { has_logged, has_saved_each_crash }
+import ./crash_log { NamedCrash, has_logged, has_saved_each_crash }
 import ./findings { save_new }
 import ./mutate { magnitude_bits, simplest_value }
 import ./paths { Step, is_legal }
 import ./protocol { Field }
-import ./transport { Crash, Verdict, deliver }
+import ./transport { Verdict, deliver }
 
 // Returns the smallest sequence that it finds, or none if no rerun confirms the original's crash.
 pub fn shrink<Session: Owned, Reply: Owned>(
   edit bench: Bench<Session, Reply>,
   original: [Step],
-  crash: Crash,
+  crash: NamedCrash,
   check: fn(Step, Reply) -> Verdict,
+  name_bug: fn(Text) -> Text,
 ) -> Reproduced? {
   proved require is_legal(bench.protocol, original) and crash.at < original.size
   claim if succeeds {
@@ -22,7 +23,7 @@ pub fn shrink<Session: Owned, Reply: Owned>(
   }
 
   claim before deliver(protocol: followed) { (old bench).may_send(followed) }
-  claim save_new failed _ or has_saved_each_crash(old bench.crashes.details)
+  claim save_new failed _ or has_saved_each_crash(old bench.crashes.bugs)
   claim if succeeds and result is some(best) {
     is_legal(bench.protocol, best.steps)
       and best.steps.size <= crash.at + 1
@@ -37,15 +38,15 @@ pub fn shrink<Session: Owned, Reply: Owned>(
     }
   }
 
-  var best = try bench.reproduce(original, crash, check)
+  var best = try bench.reproduce(original, crash, check, name_bug)
   loop {
     invariant is_legal(bench.protocol, best.steps) and best.steps.size <= crash.at + 1
     invariant deliver never failed and has_logged(old bench.crashes, bench.crashes)
 
     before = bulk(best.steps)
-    drop_chunks(edit bench, edit best, check)
-    drop_loops(edit bench, edit best, check)
-    simplify_fields(edit bench, edit best, check)
+    drop_chunks(edit bench, edit best, check, name_bug)
+    drop_loops(edit bench, edit best, check, name_bug)
+    simplify_fields(edit bench, edit best, check, name_bug)
     if bulk(best.steps) >= before { return best }
   }
 }
@@ -64,6 +65,7 @@ fn adopt<Session: Owned, Reply: Owned>(
   edit best: Reproduced,
   candidate: [Step],
   check: fn(Step, Reply) -> Verdict,
+  name_bug: fn(Text) -> Text,
 ) -> Bool {
   proved require is_legal(bench.protocol, candidate)
   claim if succeeds {
@@ -73,7 +75,7 @@ fn adopt<Session: Owned, Reply: Owned>(
   }
 
   claim before deliver(protocol: followed) { (old bench).may_send(followed) }
-  claim save_new failed _ or has_saved_each_crash(old bench.crashes.details)
+  claim save_new failed _ or has_saved_each_crash(old bench.crashes.bugs)
 
   claim if succeeds and result {
     is_legal(bench.protocol, best.steps)
@@ -84,8 +86,8 @@ fn adopt<Session: Owned, Reply: Owned>(
   }
 
   if candidate.is_empty() { return false }
-  crash = bench.run(candidate, check) else return false
-  best = bench.reproduce(candidate, crash, check) else return false
+  crash = bench.run(candidate, check, name_bug) else return false
+  best = bench.reproduce(candidate, crash, check, name_bug) else return false
   true
 }
 
@@ -94,6 +96,7 @@ fn drop_chunks<Session: Owned, Reply: Owned>(
   edit bench: Bench<Session, Reply>,
   edit best: Reproduced,
   check: fn(Step, Reply) -> Verdict,
+  name_bug: fn(Text) -> Text,
 ) {
   proved require is_legal(bench.protocol, best.steps)
   claim if succeeds {
@@ -103,7 +106,7 @@ fn drop_chunks<Session: Owned, Reply: Owned>(
   }
 
   claim before deliver(protocol: followed) { (old bench).may_send(followed) }
-  claim save_new failed _ or has_saved_each_crash(old bench.crashes.details)
+  claim save_new failed _ or has_saved_each_crash(old bench.crashes.bugs)
 
   claim is_legal(bench.protocol, best.steps) and best.steps.size <= old best.steps.size
 
@@ -118,7 +121,7 @@ fn drop_chunks<Session: Owned, Reply: Owned>(
       candidate = without(bench.protocol, best.steps, start, start + size)
 
       // Chunks overlap by half, so that every pair of neighbors gets a turn.
-      if not adopt(edit bench, edit best, candidate, check) { start += size.ceil_div(2) }
+      if not adopt(edit bench, edit best, candidate, check, name_bug) { start += size.ceil_div(2) }
     }
   }
 }
@@ -129,6 +132,7 @@ fn drop_loops<Session: Owned, Reply: Owned>(
   edit bench: Bench<Session, Reply>,
   edit best: Reproduced,
   check: fn(Step, Reply) -> Verdict,
+  name_bug: fn(Text) -> Text,
 ) {
   proved require is_legal(bench.protocol, best.steps)
   claim if succeeds {
@@ -138,7 +142,7 @@ fn drop_loops<Session: Owned, Reply: Owned>(
   }
 
   claim before deliver(protocol: followed) { (old bench).may_send(followed) }
-  claim save_new failed _ or has_saved_each_crash(old bench.crashes.details)
+  claim save_new failed _ or has_saved_each_crash(old bench.crashes.bugs)
 
   claim is_legal(bench.protocol, best.steps) and best.steps.size <= old best.steps.size
 
@@ -149,7 +153,7 @@ fn drop_loops<Session: Owned, Reply: Owned>(
     // Loops of one or two messages have been tried as chunks.
     if loop_size(best.steps[start..]) is some(size) and size > 2 {
       candidate = without(bench.protocol, best.steps, start, start + size)
-      if adopt(edit bench, edit best, candidate, check) { continue }
+      if adopt(edit bench, edit best, candidate, check, name_bug) { continue }
     }
 
     start += 1
@@ -165,6 +169,7 @@ fn simplify_fields<Session: Owned, Reply: Owned>(
   edit bench: Bench<Session, Reply>,
   edit best: Reproduced,
   check: fn(Step, Reply) -> Verdict,
+  name_bug: fn(Text) -> Text,
 ) {
   proved require is_legal(bench.protocol, best.steps)
   claim if succeeds {
@@ -174,7 +179,7 @@ fn simplify_fields<Session: Owned, Reply: Owned>(
   }
 
   claim before deliver(protocol: followed) { (old bench).may_send(followed) }
-  claim save_new failed _ or has_saved_each_crash(old bench.crashes.details)
+  claim save_new failed _ or has_saved_each_crash(old bench.crashes.bugs)
 
   claim is_legal(bench.protocol, best.steps) and best.steps.size <= old best.steps.size
 
@@ -189,7 +194,7 @@ fn simplify_fields<Session: Owned, Reply: Owned>(
       invariant is_legal(bench.protocol, best.steps) and best.steps.size <= old best.steps.size
       invariant at < best.steps.size and best.steps[at].message.kind == kind
 
-      simplify_field(edit bench, edit best, at, field, check)
+      simplify_field(edit bench, edit best, at, field, check, name_bug)
       if at >= best.steps.size { return }
     }
   }
@@ -202,6 +207,7 @@ fn simplify_field<Session: Owned, Reply: Owned>(
   at: Size,
   field: Field,
   check: fn(Step, Reply) -> Verdict,
+  name_bug: fn(Text) -> Text,
 ) {
   proved require is_legal(bench.protocol, best.steps) and at < best.steps.size
   proved require has_field(bench.protocol, best.steps[at].message.kind, field)
@@ -212,7 +218,7 @@ fn simplify_field<Session: Owned, Reply: Owned>(
   }
 
   claim before deliver(protocol: followed) { (old bench).may_send(followed) }
-  claim save_new failed _ or has_saved_each_crash(old bench.crashes.details)
+  claim save_new failed _ or has_saved_each_crash(old bench.crashes.bugs)
 
   claim is_legal(bench.protocol, best.steps) and best.steps.size <= old best.steps.size
   claim if at < best.steps.size {
@@ -231,7 +237,11 @@ fn simplify_field<Session: Owned, Reply: Owned>(
     invariant [crashing, harmless, value].all(each => field.low <= each <= field.high)
 
     candidate = with_value(bench.protocol, best.steps, at, field, value)
-    if adopt(edit bench, edit best, candidate, check) { crashing = value } else { harmless = value }
+    if adopt(edit bench, edit best, candidate, check, name_bug) {
+      crashing = value
+    } else {
+      harmless = value
+    }
 
     // This rounds toward `crashing`, so the search ends when the two are neighbors.
     value = Int(crashing + (i128(harmless) - crashing) / 2)

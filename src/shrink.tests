@@ -17,8 +17,9 @@ fn shrunk(protocol: Protocol, messages: [Message]) -> Text? {
     folder = grants.fake_folder()
     var bench = Bench.new(protocol, transport, folder)
     steps = trace_path(protocol, messages)
-    crash = bench.run(steps, (_, _) => :accept) else panic("the sequence doesn't crash")
-    best = shrink(edit bench, steps, crash, (_, _) => :accept) else return none
+    crash =
+      bench.run(steps, (_, _) => :accept, detail => detail) else panic("the sequence doesn't crash")
+    best = shrink(edit bench, steps, crash, (_, _) => :accept, detail => detail) else return none
     outline(best.steps.map(step => step.message))
   })
 }
@@ -138,6 +139,12 @@ test "two fields that must stay close don't keep it going forever" {
 
     folder = grants.fake_folder()
     var bench = Bench.new(protocol, transport, folder)
-    expect shrink(edit bench, steps, Crash { at: 0, detail: "" }, (_, _) => :accept) is not none
+    expect shrink(
+      edit bench,
+      steps,
+      NamedCrash { at: 0, detail: "in the window", bug: "in the window" },
+      (_, _) => :accept,
+      detail => detail,
+    ) is not none
   })
 }
