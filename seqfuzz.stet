@@ -81,8 +81,8 @@ pub fn Fuzzer.run(
   claim if succeeds { transport.deliver never failed }
 
   // Each finding that's returned or saved is true. So one that's called shrunk is no longer than
-  // its original, has crashed the target when it was rerun, and has a detail that its messages
-  // gave.
+  // its original, has crashed the target with its bug when it was rerun, and has a detail that its
+  // messages gave.
   claim if succeeds {
     every finding in result.findings { campaign.is_truthful(finding) }
   }

@@ -117,13 +117,14 @@ test "each crash is shrunk and saved" {
   }
 }
 
-test "a crash that shrinks into another keeps its own sequence and detail" {
+test "a crash doesn't shrink into a shallower bug" {
   lowest_user = Trigger { kind: "login", fields: [Field { name: "user", low: 1, high: 1 }] }
   FakeTarget.bugs = [overflow, Bug { detail: "root", triggers: [lowest_user] }]
   report = fuzz(Plan { seed: 3, sequences: 30 })
   finding = report.findings.first_where(each => each.original_detail == "overflow")
     else panic("none overflowed")
-  expect finding.detail == "root" and finding.messages == [login(1)]
+  expect finding.detail == "overflow"
+  expect outline(finding.messages) == "login(2) open write(1000,0) close"
   expect replay(finding.original).crash?.detail == "overflow"
 }
 
@@ -535,14 +536,13 @@ fn expect_saved(findings: [Finding]) {
   expect saved_findings().sorted_by(each => each.file) == findings.sorted_by(each => each.file)
 }
 
-test "a crash that's met while shrinking gets a finding, if its detail is new" {
+test "a crash that's met while shrinking gets a finding, if its bug is new" {
   FakeTarget.bugs = three_bugs()
   findings = fuzz(Plan { seed: 5, sequences: 1, length: 1 }, set_protocol).findings
-  expect FakeTarget.runs.size == 26
+  expect FakeTarget.runs.size == 18
   expect findings.map(summary) == [
-    "crash-5-0.json shrunk: set(100) assert, from set(999) overflow",
+    "crash-5-0.json shrunk: set(900) overflow, from set(999) overflow",
     "crash-5-0.2.json met_while_shrinking: set(500) stack smash, from set(500) stack smash",
-    "crash-5-0.3.json met_while_shrinking: set(250) assert, from set(250) assert",
   ]
 
   expect_saved(findings)
@@ -559,19 +559,17 @@ test "a crash that's met while shrinking is saved, though the target never comes
   ]
 }
 
-test "a detail that an earlier sequence met isn't new" {
+test "a bug that an earlier sequence met isn't new" {
   FakeTarget.bugs = three_bugs()
   findings = fuzz(Plan { seed: 14, sequences: 2, length: 1 }, set_protocol).findings
   expect findings.map(summary) == [
-    "crash-14-0.json shrunk: set(100) assert, from set(1000) overflow",
+    "crash-14-0.json shrunk: set(900) overflow, from set(1000) overflow",
     "crash-14-0.2.json met_while_shrinking: set(500) stack smash, from set(500) stack smash",
-    "crash-14-0.3.json met_while_shrinking: set(250) assert, from set(250) assert",
-    "crash-14-1.json shrunk: set(100) assert, from set(959) overflow",
+    "crash-14-1.json shrunk: set(900) overflow, from set(959) overflow",
   ]
 
   expect_saved(findings)
   expect FakeTarget.runs.map(run => outline(run)).has("set(480)")
-  expect FakeTarget.runs.map(run => outline(run)).has("set(240)")
 }
 
 const one_set = Plan { seed: 5, sequences: 1, length: 1 }
@@ -595,15 +593,25 @@ fn fuzz_with_addresses(name_bug: readonly fn(Text) -> Text) -> Report {
 
 test "crashes with equal names are one bug, and their details are kept whole" {
   findings = fuzz_with_addresses(before_at).findings
-  expect findings.map(each => each.bug) == ["overflow", "stack smash", "assert"]
-  expect findings.map(each => each.original_detail)[..2] == ["overflow at 1", "stack smash at 4"]
+  expect findings.map(each => each.bug) == ["overflow", "stack smash"]
+  expect findings.map(each => each.original_detail) == ["overflow at 1", "stack smash at 4"]
+  expect_saved(findings)
+}
+
+test "with no naming, a detail with an address never reproduces" {
+  findings = fuzz_with_addresses(whole_detail).findings
+  expect FakeTarget.runs.map(outline) == ["set(999)", "set(999)", "set(999)"]
+  expect findings.map(brief) == [
+    ("crash-5-0.json", "not_reproduced", 1, "overflow at 1"),
+    ("crash-5-0.2.json", "met_while_shrinking", 1, "overflow at 2"),
+    ("crash-5-0.3.json", "met_while_shrinking", 1, "overflow at 3"),
+  ]
   expect_saved(findings)
 }
 
 test "with no naming, a bug's name is its detail" {
   FakeTarget.bugs = three_bugs()
-  expect fuzz(one_set, set_protocol).findings.map(each => each.bug)
-    == ["overflow", "stack smash", "assert"]
+  expect fuzz(one_set, set_protocol).findings.map(each => each.bug) == ["overflow", "stack smash"]
 }
 
 test "fuzzers that share a folder and a seed each keep the crashes that they meet" {
@@ -615,8 +623,7 @@ test "fuzzers that share a folder and a seed each keep the crashes that they mee
   })
 
   for report in reports {
-    expect report.findings.map(each => each.original_detail)
-      == ["overflow", "stack smash", "assert"]
+    expect report.findings.map(each => each.original_detail) == ["overflow", "stack smash"]
   }
 
   expect_saved(reports.flat_map(report => report.findings))
@@ -640,16 +647,16 @@ fn crash_in(run: Size, script: Script) -> Crash? {
   if FakeTarget.runs[run].size > crash.at { crash } else { none }
 }
 
-fn has_new_detail(run: Size, script: Script) -> Bool {
+fn has_new_bug(run: Size, script: Script) -> Bool {
   crash = crash_in(run, script) else return false
   List
-    .filled_by(run, earlier => crash_in(earlier, script)?.detail)
-    .all(each => each != crash.detail)
+    .filled_by(run, earlier => crash_in(earlier, script))
+    .all(each => each.map(other => before_at(other.detail)) != before_at(crash.detail))
 }
 
-// Any run may be the target's last, so none is opened while a new detail is still unsaved.
+// Any run may be the target's last, so none is opened while a new bug is still unsaved.
 fn open_once_saved(script: Script) -> FakeSession {
-  if Size.of(FakeTarget.runs.size - 1) is some(run) and has_new_detail(run, script) {
+  if Size.of(FakeTarget.runs.size - 1) is some(run) and has_new_bug(run, script) {
     expect saved_findings().any(each => {
       each.original == FakeTarget.runs[run]
         and each.original_detail == crash_in(run, script)?.detail
@@ -667,18 +674,22 @@ fn fuzz_by_script(plan: Plan, protocol: Protocol, script: Script) -> List<Findin
       send: (edit session, message) => send_by_script(edit session, message, script),
     }
 
-    Fuzzer { protocol, transport }.run(plan, grants.fake_folder(), expect_ok).findings
+    Fuzzer { protocol, transport }.run(plan, grants.fake_folder(), expect_ok, before_at).findings
   })
 }
 
-// With so few positions and details, they often repeat. Two of the details differ only in case.
-type Draws = List<(Few, Few)?> where it.size <= 16
+// With so few positions, bugs and addresses, they often repeat. Two of the bugs differ only in
+// case.
+type Draws = List<(Few, Few, Few)?> where it.size <= 16
 
 fn script_of(draws: Draws) -> Script {
-  draws.map(draw => draw.map(((at, way)) => Crash { at, detail: ["hung", "Hung", "reset"][way] }))
+  draws.map(draw => draw.map(((at, way, address)) => Crash {
+    at,
+    detail: "{["hung", "Hung", "reset"][way]} at {address}",
+  }))
 }
 
-test "however a target crashes, each sequence's crash and each new detail gets just one finding" (
+test "however a target crashes, each sequence's crash and each new bug gets just one finding" (
   seed: Int,
   draws: Draws,
 ) {
@@ -692,7 +703,7 @@ test "however a target crashes, each sequence's crash and each new detail gets j
   for run in 0..FakeTarget.runs.size {
     crash = crash_in(run, script) else continue
     is_planned = first_runs.has(run)
-    if not is_planned and not has_new_detail(run, script) { continue }
+    if not is_planned and not has_new_bug(run, script) { continue }
     index = if run < first_runs[1] { 0 } else { 1 }
     number = if is_planned { 1 } else { number + 1 }
     finding = findings.get(count) else panic("run {run}'s crash has no finding")
@@ -748,7 +759,27 @@ test "a rerun that crashes sooner in the same way is a slow death, and confirms 
   expect_saved(findings)
 }
 
-test "however a target crashes, a finding's own messages gave each of its details" (
+test "a rerun that crashes with another bug confirms nothing, even at its last message" {
+  var script: Script = List.filled(100, some(real))
+  script[1] = Crash { at: 5, detail: "fluke" }
+  findings = fuzz_by_script(six_pings, ping_protocol, script)
+  expect run_sizes()[..3] == [6, 6, 6]
+  expect findings.map(brief) == [
+    ("crash-1-0.json", "shrunk", 6, "real"),
+    ("crash-1-0.2.json", "met_while_shrinking", 6, "fluke"),
+  ]
+  expect_saved(findings)
+}
+
+test "a rerun that crashes sooner with the same bug confirms it, but doesn't give its detail" {
+  script: Script = [Crash { at: 5, detail: "hung at 1" }, Crash { at: 3, detail: "hung at 2" }]
+  findings = fuzz_by_script(six_pings, ping_protocol, script)
+  expect findings.map(brief) == [("crash-1-0.json", "shrunk", 6, "hung at 1")]
+  expect findings[0].bug == "hung"
+  expect_saved(findings)
+}
+
+test "however a target crashes, a finding's own messages gave each of its details, and its bug" (
   seed: Int,
   draws: Draws,
 ) {
@@ -761,10 +792,13 @@ test "however a target crashes, a finding's own messages gave each of its detail
   for finding in findings {
     expect crashes.has((finding.messages, finding.detail))
     expect crashes.has((finding.original, finding.original_detail))
+    expect before_at(finding.detail) == finding.bug
+    expect before_at(finding.original_detail) == finding.bug
   }
 }
 
-// Each crash is followed by one or two reruns. This reads those from what the target was sent.
+// Each crash with the finding's bug is followed by one or two reruns. This reads those from what
+// the target was sent.
 test "however a target crashes, what's called shrunk is the last crash that a rerun confirmed" (
   seed: Int,
   draws: Draws,
@@ -777,13 +811,14 @@ test "however a target crashes, what's called shrunk is the last crash that a re
     (messages, outcome) = (FakeTarget.runs[run], crash_in(run, script))
     run += 1
     crash = outcome else continue
+    if before_at(crash.detail) != finding.bug { continue }
     for _ in 0..2 {
       (resent, answer) = (FakeTarget.runs[run], crash_in(run, script))
       run += 1
       expect resent == messages[..if answer is some(again) { again.at + 1 } else { messages.size }]
       again = answer else break
-      if resent == messages or again.detail == crash.detail {
-        confirmed = (messages, again.detail)
+      if before_at(again.detail) == finding.bug {
+        confirmed = (messages, if resent == messages { again.detail } else { crash.detail })
         break
       }
     }

@@ -1,7 +1,7 @@
 // Runs sequences against the target, and keeps what has to be remembered from one run to the next.
 
 import grants
-import ./crash_log { CrashLog, NamedCrash, bug_of, has_logged, has_saved_each_crash }
+import ./crash_log { CrashLog, NamedCrash, bug_of, has_logged, has_saved_each_crash, is_named }
 import ./findings { save_new }
 import ./paths { Message, Step, is_legal, messages_of }
 import ./protocol { Protocol }
@@ -21,35 +21,44 @@ pub type Bench<Session: Owned, Reply: Owned> {
   pub readonly bad_replies: Map<Text, BadReply> = Map(),
 }
 
-// A sequence that has crashed the target when it was rerun. Only `Bench.reproduce` makes one.
-pub type Reproduced { pub readonly steps: List<Step>, pub readonly detail: Text }
+// A sequence that has crashed the target with its bug when it was rerun. Only `Bench.reproduce`
+// makes one.
+pub type Reproduced {
+  pub readonly steps: List<Step>,
+  pub readonly bug: Text,
+  pub readonly detail: Text,
+}
 
-// A run of these very steps crashed the target, and this is how the transport described it.
-pub spec fn has_crashed(steps: [Step], detail: Text) -> Bool {
+// A run of these very steps crashed the target with this bug, at any of them.
+pub spec fn has_crashed(steps: [Step], bug: Text) -> Bool {
   any deliver(steps: sent) returned run {
-    identical(sent, steps) and run.crash is some(crash) and crash.detail == detail
+    identical(sent, steps) and run.crash is some(crash) and is_named(crash.detail, bug)
   }
 }
 
 // `reproduce` has returned this, after a run of its steps that crashed.
 pub spec fn was_rerun(found: Reproduced) -> Bool {
-  has_crashed(found.steps, found.detail)
+  has_crashed(found.steps, found.bug)
     and any Bench.reproduce returned answer { answer is some(same) and identical(same, found) }
 }
 
-// A run sent all of these steps, and the last of them crashed the target with this detail.
-pub spec fn was_given(found: Reproduced) -> Bool {
-  any deliver(steps: sent) returned run {
+// A run sent all of these steps, and the last of them crashed the target with this detail and bug.
+pub spec fn was_given(steps: [Step], detail: Text, bug: Text) -> Bool {
+  is_named(detail, bug) and any deliver(steps: sent) returned run {
     run.crash is some(crash)
       and crash.at < sent.size
-      and identical(sent[..crash.at + 1], found.steps[..])
-      and crash.detail == found.detail
+      and identical(sent[..crash.at + 1], steps[..])
+      and crash.detail == detail
   }
 }
 
-// A rerun of this many messages crashed at the last of them, or else with the same detail.
-pub spec fn confirms(rerun: Run, size: Int, detail: Text) -> Bool {
-  rerun.crash is some(crash) and (crash.at == size - 1 or crash.detail == detail)
+// The target survived this rerun, or crashed with another bug.
+pub spec fn fails_to_confirm(rerun: Run, bug: Text) -> Bool {
+  if rerun.crash is some(crash) {
+    any bug_of(detail) returned name { detail == crash.detail and name != bug }
+  } else {
+    true
+  }
 }
 
 // A run may begin: it follows this bench's protocol, and no crash is waiting to be saved.
@@ -99,8 +108,8 @@ fn Bench.keep_bad_replies(edit self, steps: [Step], rejections: [Rejection]) {
   for reason, at in sooner { @bad_replies[reason] = BadReply { reason, run, at } }
 }
 
-// Reruns the part of a sequence that had been sent when it crashed the target. A rerun that a
-// fluke cuts short confirms nothing, and is made once more.
+// Reruns the part of a sequence that had been sent when it crashed the target. A rerun that
+// crashes with another bug confirms nothing, and is made once more.
 pub fn Bench.reproduce(
   edit self,
   steps: [Step],
@@ -113,15 +122,17 @@ pub fn Bench.reproduce(
     is_legal(@protocol, found.steps) and identical(found.steps[..], steps[..crash.at + 1])
   }
 
-  // The very steps that are returned have just crashed the target.
+  // The very steps that are returned have just crashed the target, with the same bug.
   claim if succeeds and result is some(found) {
-    has_crashed(found.steps, found.detail) and (found.detail == crash.detail or was_given(found))
+    found.bug == crash.bug
+      and has_crashed(found.steps, found.bug)
+      and (found.detail == crash.detail or was_given(found.steps, found.detail, found.bug))
   }
 
   // It only gives up after a rerun that didn't confirm the crash.
   claim if succeeds and result is none {
     any deliver(steps: resent) returned run {
-      identical(resent, steps[..crash.at + 1]) and not confirms(run, resent.size, crash.detail)
+      identical(resent, steps[..crash.at + 1]) and fails_to_confirm(run, crash.bug)
     }
   }
 
@@ -132,11 +143,11 @@ pub fn Bench.reproduce(
   sent = steps[..crash.at + 1]
   for _ in 0..2 {
     again = try @run(sent, check, name_bug)
+    if again.bug != crash.bug { continue }
 
-    // A slow death may be noticed sooner, but another crash that cuts the run short is a fluke.
-    if again.at == crash.at or again.detail == crash.detail {
-      return Reproduced { steps: sent, detail: again.detail }
-    }
+    // A slow death may be noticed sooner, but then its detail isn't that of these messages.
+    detail = if again.at == crash.at { again.detail } else { crash.detail }
+    return Reproduced { steps: sent, bug: crash.bug, detail }
   }
 
   none

@@ -1,9 +1,9 @@
 // Sends a seed's sequences, and shrinks and saves each one that crashes the target.
 
 import grants
-import ./bench { BadReply, Bench, confirms, has_crashed, was_rerun }
+import ./bench { BadReply, Bench, fails_to_confirm, has_crashed, was_rerun }
 import ./crash_log {
-  crashed_at_end_of, has_lost_no_crash, has_saved_each_crash, is_saved, is_whole,
+  crashed_at_end_of, has_lost_no_crash, has_saved_each_crash, is_named, is_saved, is_whole,
 }
 import ./findings { Finding, save_again, save_new }
 import ./paths { Message, Step, carries, messages_of }
@@ -25,25 +25,24 @@ pub data Report { findings: List<Finding>, bad_replies: List<BadReply> }
 pub spec fn is_truthful(finding: Finding) -> Bool {
   crashed_at_end_of(finding.original, finding.original_detail)
     and crashed_at_end_of(finding.messages, finding.detail)
+    and is_named(finding.original_detail, finding.bug)
+    and is_named(finding.detail, finding.bug)
     and finding.messages.size <= finding.original.size
     and match finding.status {
-      :shrunk => crashed_when_rerun(finding.messages, finding.detail)
-      :not_reproduced =>
-        is_whole(finding) and was_not_confirmed(finding.original, finding.original_detail)
+      :shrunk => crashed_when_rerun(finding.messages, finding.bug)
+      :not_reproduced => is_whole(finding) and was_not_confirmed(finding.original, finding.bug)
       :unfinished | :met_while_shrinking => is_whole(finding)
     }
 }
 
-spec fn crashed_when_rerun(messages: [Message], detail: Text) -> Bool {
+spec fn crashed_when_rerun(messages: [Message], bug: Text) -> Bool {
   any Bench.reproduce returned answer {
-    answer is some(found) and carries(found.steps, messages) and has_crashed(found.steps, detail)
+    answer is some(found) and carries(found.steps, messages) and has_crashed(found.steps, bug)
   }
 }
 
-spec fn was_not_confirmed(messages: [Message], detail: Text) -> Bool {
-  any deliver(steps: sent) returned run {
-    carries(sent, messages) and not confirms(run, sent.size, detail)
-  }
+spec fn was_not_confirmed(messages: [Message], bug: Text) -> Bool {
+  any deliver(steps: sent) returned run { carries(sent, messages) and fails_to_confirm(run, bug) }
 }
 
 // Each of the plan's sequences was fuzzed once, and these are the findings that they gave.
@@ -152,11 +151,12 @@ fn fuzz_sequence<Session: Owned, Reply: Owned>(
   }
 
   // The only file that it replaces is the one that it made for the sequence's own crash. It does
-  // that once, and keeps the original.
+  // that once, and keeps the bug and the original.
   claim save_again.calls.size <= 1
   claim before save_again(finding) {
     any save_new(saved) returned _ {
       saved.file == finding.file
+        and saved.bug == finding.bug
         and identical(saved.original, finding.original)
         and saved.original_detail == finding.original_detail
     }

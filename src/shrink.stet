@@ -1,6 +1,6 @@
 // Shrinks a sequence that crashes the target, by dropping and simplifying its messages.
 
-import ./bench { Bench, Reproduced, confirms, was_given, was_rerun }
+import ./bench { Bench, Reproduced, fails_to_confirm, was_given, was_rerun }
 import ./candidates { has_field, with_value, without }
 import ./crash_log { NamedCrash, has_logged, has_saved_each_crash }
 import ./findings { save_new }
@@ -9,7 +9,16 @@ import ./paths { Step, is_legal }
 import ./protocol { Field }
 import ./transport { Verdict, deliver }
 
-// Returns the smallest sequence that it finds, or none if no rerun confirms the original's crash.
+// The best sequence is the one that it was, or another that has crashed the target with the same
+// bug, and again when it was rerun.
+spec fn is_kept_or_confirmed(earlier: Reproduced, best: Reproduced) -> Bool {
+  best.bug == earlier.bug
+    and (identical(best, earlier)
+      or (was_rerun(best) and was_given(best.steps, best.detail, best.bug)))
+}
+
+// Returns the smallest sequence that it finds for the crash's bug, or none if no rerun confirms the
+// original's crash.
 pub fn shrink<Session: Owned, Reply: Owned>(
   edit bench: Bench<Session, Reply>,
   original: [Step],
@@ -27,14 +36,15 @@ pub fn shrink<Session: Owned, Reply: Owned>(
   claim if succeeds and result is some(best) {
     is_legal(bench.protocol, best.steps)
       and best.steps.size <= crash.at + 1
+      and best.bug == crash.bug
       and was_rerun(best)
-      and (was_given(best)
+      and (was_given(best.steps, best.detail, best.bug)
         or (identical(best.steps[..], original[..crash.at + 1]) and best.detail == crash.detail))
   }
 
   claim if succeeds and result is none {
     any deliver(steps: sent) returned run {
-      identical(sent, original[..crash.at + 1]) and not confirms(run, sent.size, crash.detail)
+      identical(sent, original[..crash.at + 1]) and fails_to_confirm(run, crash.bug)
     }
   }
 
@@ -58,8 +68,8 @@ fn bulk(steps: [Step]) -> Int {
   steps.sum(step => 1 + step.message.fields.values().sum(magnitude_bits))
 }
 
-// Makes the candidate the best sequence if it crashes the target, and a rerun confirms that. One
-// crash could be a fluke.
+// Makes the candidate the best sequence if it crashes the target with the same bug, and a rerun
+// confirms that. One crash could be a fluke.
 fn adopt<Session: Owned, Reply: Owned>(
   edit bench: Bench<Session, Reply>,
   edit best: Reproduced,
@@ -70,7 +80,7 @@ fn adopt<Session: Owned, Reply: Owned>(
   proved require is_legal(bench.protocol, candidate)
   claim if succeeds {
     deliver never failed
-      and (identical(best, old best) or (was_rerun(best) and was_given(best)))
+      and is_kept_or_confirmed(old best, best)
       and has_logged(old bench.crashes, bench.crashes)
   }
 
@@ -87,6 +97,7 @@ fn adopt<Session: Owned, Reply: Owned>(
 
   if candidate.is_empty() { return false }
   crash = bench.run(candidate, check, name_bug) else return false
+  if crash.bug != best.bug { return false }
   best = bench.reproduce(candidate, crash, check, name_bug) else return false
   true
 }
@@ -101,7 +112,7 @@ fn drop_chunks<Session: Owned, Reply: Owned>(
   proved require is_legal(bench.protocol, best.steps)
   claim if succeeds {
     deliver never failed
-      and (identical(best, old best) or (was_rerun(best) and was_given(best)))
+      and is_kept_or_confirmed(old best, best)
       and has_logged(old bench.crashes, bench.crashes)
   }
 
@@ -137,7 +148,7 @@ fn drop_loops<Session: Owned, Reply: Owned>(
   proved require is_legal(bench.protocol, best.steps)
   claim if succeeds {
     deliver never failed
-      and (identical(best, old best) or (was_rerun(best) and was_given(best)))
+      and is_kept_or_confirmed(old best, best)
       and has_logged(old bench.crashes, bench.crashes)
   }
 
@@ -174,7 +185,7 @@ fn simplify_fields<Session: Owned, Reply: Owned>(
   proved require is_legal(bench.protocol, best.steps)
   claim if succeeds {
     deliver never failed
-      and (identical(best, old best) or (was_rerun(best) and was_given(best)))
+      and is_kept_or_confirmed(old best, best)
       and has_logged(old bench.crashes, bench.crashes)
   }
 
@@ -213,7 +224,7 @@ fn simplify_field<Session: Owned, Reply: Owned>(
   proved require has_field(bench.protocol, best.steps[at].message.kind, field)
   claim if succeeds {
     deliver never failed
-      and (identical(best, old best) or (was_rerun(best) and was_given(best)))
+      and is_kept_or_confirmed(old best, best)
       and has_logged(old bench.crashes, bench.crashes)
   }
 

@@ -87,16 +87,17 @@ test "each value goes as near to zero as the crash and its range allow" {
     == "login(1) open write(1000,-7)"
 }
 
-test "a simpler value can crash the target sooner" {
+test "a simpler value can crash the target sooner, but is only taken if the bug is the same" {
+  (early, smallest) = each(("late", "login(1)"), ("early", "login(2) open write(0,0)"))
   FakeTarget.bugs = [
     Bug { detail: "late", triggers: [Trigger { kind: "write" }] },
     Bug {
-      detail: "early",
+      detail: early,
       triggers: [Trigger { kind: "login", fields: [Field { name: "user", low: 1, high: 1 }] }],
     },
   ]
 
-  expect shrunk(file_server(), [login(80), plain("open"), write(5)]) == "login(1)"
+  expect shrunk(file_server(), [login(80), plain("open"), write(5)]) == smallest
 }
 
 // One kind of message, with the widest fields that there can be.

@@ -73,8 +73,8 @@ fn main() {
   expect_shrunk_to(200, fuzz(protocol, Plan { seed: 1, sequences: 1, length: 100_000 }, 200))
   io.remove_tree("tmp/large")
 
-  // A detail with an address in it, so that every crash while shrinking gets a file.
-  findings = fuzz(protocol, Plan { seed: 1, sequences: 1 }, 8, has_address: true).findings
+  // A detail with an address in it, so that each crash and both of its reruns get a file.
+  findings = fuzz(protocol, Plan { seed: 1, sequences: 250 }, 8, has_address: true).findings
   if findings.size < 500 or io.list_names("tmp/large").size != findings.size {
     panic("each of hundreds of crashes should have its own file")
   }
