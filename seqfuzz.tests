@@ -3,6 +3,7 @@ import runs
 import sim
 import system { FakeDisk }
 import tasks
+import ./src/model { Model, Script, before_at }
 import ./src/samples { file_server, login, obeys, outline, plain, write, Few, Sketch }
 
 with seqfuzz
@@ -512,12 +513,18 @@ test "a seed sends the same runs again, even while it shrinks" (seed: Int) {
   expect fuzz(plan) == first_report and FakeTarget.runs == first_runs
 }
 
-const set_protocol = Protocol.new(
-  ["on"],
-  "on",
-  [Kind { name: "set", fields: [Field { name: "v", low: 0, high: 1000 }] }],
-  [Transition { from: "on", kind: "set", to: "on" }],
-)
+fn set_protocol_up_to(high: Int) -> Protocol {
+  Protocol.new(
+    ["on"],
+    "on",
+    [Kind { name: "set", fields: [Field { name: "v", low: 0, high }] }],
+    [Transition { from: "on", kind: "set", to: "on" }],
+  )
+}
+
+const set_protocol = set_protocol_up_to(1000)
+
+const one_set = Plan { seed: 5, sequences: 1, length: 1 }
 
 fn three_bugs() -> List<Bug> {
   ranges = [("overflow", 900, 1000), ("stack smash", 400, 600), ("assert", 100, 300)]
@@ -536,13 +543,14 @@ fn expect_saved(findings: [Finding]) {
   expect saved_findings().sorted_by(each => each.file) == findings.sorted_by(each => each.file)
 }
 
-test "a crash that's met while shrinking gets a finding, if its bug is new" {
+test "each new bug that's met while shrinking gets a finding, and is shrunk in its turn" {
   FakeTarget.bugs = three_bugs()
   findings = fuzz(Plan { seed: 5, sequences: 1, length: 1 }, set_protocol).findings
-  expect FakeTarget.runs.size == 18
+  expect FakeTarget.runs.size == 55
   expect findings.map(summary) == [
     "crash-5-0.json shrunk: set(900) overflow, from set(999) overflow",
-    "crash-5-0.2.json met_while_shrinking: set(500) stack smash, from set(500) stack smash",
+    "crash-5-0.2.json shrunk: set(400) stack smash, from set(500) stack smash",
+    "crash-5-0.3.json shrunk: set(100) assert, from set(250) assert",
   ]
 
   expect_saved(findings)
@@ -559,22 +567,41 @@ test "a crash that's met while shrinking is saved, though the target never comes
   ]
 }
 
+test "a met bug's file stays as it was first saved until its own shrinking has ended" {
+  FakeTarget.bugs = three_bugs()
+  FakeTarget.down_from_run = 21
+  expect fuzz(one_set, set_protocol) fails error.Error { status: 503, .. }
+  expect FakeTarget.runs.find_where(run => outline(run) == "set(250)") == 20
+  expect saved_findings().map(summary).sorted() == [
+    "crash-5-0.2.json met_while_shrinking: set(500) stack smash, from set(500) stack smash",
+    "crash-5-0.3.json met_while_shrinking: set(250) assert, from set(250) assert",
+    "crash-5-0.json shrunk: set(900) overflow, from set(999) overflow",
+  ]
+}
+
+test "a met bug that doesn't happen again isn't reproduced" {
+  FakeTarget.bugs = three_bugs()
+  FakeTarget.spared_runs = [18]
+  findings = fuzz(one_set, set_protocol).findings
+  expect findings[1..].map(summary)
+    == ["crash-5-0.2.json not_reproduced: set(500) stack smash, from set(500) stack smash"]
+  expect FakeTarget.runs.size == 19
+  expect_saved(findings)
+}
+
 test "a bug that an earlier sequence met isn't new" {
   FakeTarget.bugs = three_bugs()
   findings = fuzz(Plan { seed: 14, sequences: 2, length: 1 }, set_protocol).findings
   expect findings.map(summary) == [
     "crash-14-0.json shrunk: set(900) overflow, from set(1000) overflow",
-    "crash-14-0.2.json met_while_shrinking: set(500) stack smash, from set(500) stack smash",
+    "crash-14-0.2.json shrunk: set(400) stack smash, from set(500) stack smash",
+    "crash-14-0.3.json shrunk: set(100) assert, from set(250) assert",
     "crash-14-1.json shrunk: set(900) overflow, from set(959) overflow",
   ]
 
   expect_saved(findings)
   expect FakeTarget.runs.map(run => outline(run)).has("set(480)")
 }
-
-const one_set = Plan { seed: 5, sequences: 1, length: 1 }
-
-fn before_at(detail: Str) -> Text { detail.cut_text(" at ").0 }
 
 // Each detail ends in the number of its run, counting from 1, as another might in an address.
 fn send_with_address(edit session: FakeSession, message: Message) -> Outcome<Text> {
@@ -592,9 +619,16 @@ fn fuzz_with_addresses(name_bug: readonly fn(Text) -> Text) -> Report {
 }
 
 test "crashes with equal names are one bug, and their details are kept whole" {
+  FakeTarget.bugs = three_bugs()
+  _ = fuzz(one_set, set_protocol)
+  plain_runs = FakeTarget.runs
+  start_afresh()
   findings = fuzz_with_addresses(before_at).findings
-  expect findings.map(each => each.bug) == ["overflow", "stack smash"]
-  expect findings.map(each => each.original_detail) == ["overflow at 1", "stack smash at 4"]
+  expect FakeTarget.runs == plain_runs and findings.all(each => each.status == :shrunk)
+  expect findings.map(each => outline(each.messages)) == ["set(900)", "set(400)", "set(100)"]
+  expect findings.map(each => each.bug) == ["overflow", "stack smash", "assert"]
+  expect findings.map(each => each.original_detail)
+    == ["overflow at 1", "stack smash at 4", "assert at 21"]
   expect_saved(findings)
 }
 
@@ -611,7 +645,8 @@ test "with no naming, a detail with an address never reproduces" {
 
 test "with no naming, a bug's name is its detail" {
   FakeTarget.bugs = three_bugs()
-  expect fuzz(one_set, set_protocol).findings.map(each => each.bug) == ["overflow", "stack smash"]
+  expect fuzz(one_set, set_protocol).findings.map(each => each.bug)
+    == ["overflow", "stack smash", "assert"]
 }
 
 test "fuzzers that share a folder and a seed each keep the crashes that they meet" {
@@ -623,15 +658,12 @@ test "fuzzers that share a folder and a seed each keep the crashes that they mee
   })
 
   for report in reports {
-    expect report.findings.map(each => each.original_detail) == ["overflow", "stack smash"]
+    expect report.findings.map(each => each.original_detail)
+      == ["overflow", "stack smash", "assert"]
   }
 
   expect_saved(reports.flat_map(report => report.findings))
 }
-
-// How a flaky target crashes in each run, whatever it's sent. It survives any run that ends before
-// that crash's position, and all those that come after the script's end.
-type Script = List<Crash?>
 
 fn send_by_script(edit session: FakeSession, message: Message, script: Script) -> Outcome<Text> {
   reply = FakeTarget.send(edit session, message)
@@ -712,8 +744,11 @@ test "however a target crashes, each sequence's crash and each new bug gets just
     expect finding.seed == seed and finding.index == index
     expect finding.file == "crash-{seed}-{index}{if is_planned { "" } else { ".{number}" }}.json"
     expect finding.original == FakeTarget.runs[run] and finding.original_detail == crash.detail
-    expect (finding.status.name == "met_while_shrinking") == not is_planned
-    expect is_planned or (finding.messages == finding.original and finding.detail == crash.detail)
+    if finding.status == :met_while_shrinking {
+      expect not is_planned
+        and finding.messages == finding.original
+        and finding.detail == crash.detail
+    }
   }
 
   expect findings.size == count
@@ -797,39 +832,21 @@ test "however a target crashes, a finding's own messages gave each of its detail
   }
 }
 
-// Each crash with the finding's bug is followed by one or two reruns. This reads those from what
-// the target was sent.
-test "however a target crashes, what's called shrunk is the last crash that a rerun confirmed" (
+// With a narrow field, shrinking is soon over, so a script reaches met bugs and later sequences.
+test "however a target crashes, the runs and the findings are those of a plain model" (
   seed: Int,
-  draws: Draws,
+  draws: [Draws; 3],
+  is_narrow: Bool,
 ) {
-  script = script_of(draws)
-  findings = fuzz_by_script(Plan { seed, sequences: 1, length: 3 }, set_protocol, script)
-  finding = findings.first() else return
-  var confirmed: (List<Message>, Text)? = none, run = 0
-  while run < FakeTarget.runs.size {
-    (messages, outcome) = (FakeTarget.runs[run], crash_in(run, script))
-    run += 1
-    crash = outcome else continue
-    if before_at(crash.detail) != finding.bug { continue }
-    for _ in 0..2 {
-      (resent, answer) = (FakeTarget.runs[run], crash_in(run, script))
-      run += 1
-      expect resent == messages[..if answer is some(again) { again.at + 1 } else { messages.size }]
-      again = answer else break
-      if before_at(again.detail) == finding.bug {
-        confirmed = (messages, if resent == messages { again.detail } else { crash.detail })
-        break
-      }
-    }
+  protocol = set_protocol_up_to(if is_narrow { 2 } else { 1000 })
+  plan = Plan { seed, sequences: 4, length: 3 }
+  var expected = Model { plan, script: draws.flat_map(script_of) }
+  for index in 0..plan.sequences { expected.fuzz(index, sequence(protocol, plan, index)) }
 
-    if confirmed is none {
-      expect finding.status == :not_reproduced and run == FakeTarget.runs.size
-      return
-    }
-  }
-
-  expect finding.status == :shrunk and (finding.messages, finding.detail) == confirmed
+  findings = fuzz_by_script(plan, protocol, expected.script)
+  expect FakeTarget.runs == expected.runs
+  expect findings == expected.findings
+  expect_saved(findings)
 }
 
 // It computes without any wait, so another task's cancel can only arrive after its crash.

@@ -1,7 +1,9 @@
 // Runs sequences against the target, and keeps what has to be remembered from one run to the next.
 
 import grants
-import ./crash_log { CrashLog, NamedCrash, bug_of, has_logged, has_saved_each_crash, is_named }
+import ./crash_log {
+  CrashLog, NamedCrash, Purpose, bug_of, has_logged, has_saved_each_crash, is_named,
+}
 import ./findings { save_new }
 import ./paths { Message, Step, is_legal, messages_of }
 import ./protocol { Protocol }
@@ -78,19 +80,20 @@ pub fn Bench.new(
 pub fn Bench.run(
   edit self,
   steps: [Step],
+  purpose: Purpose,
   check: fn(Step, Reply) -> Verdict,
   name_bug: fn(Text) -> Text,
 ) -> NamedCrash? {
   proved require is_legal(@protocol, steps)
   claim if succeeds and result is some(crash) { crash.at < steps.size }
-  claim if succeeds { has_logged(old @crashes, @crashes) }
+  claim if succeeds and purpose != :planned { has_logged(old @crashes, @crashes) }
   claim save_new failed _ or has_saved_each_crash(old @crashes.bugs)
 
   run = deliver(@transport, @protocol, steps, check)
   @keep_bad_replies(steps, run.rejections)
   crash = try run.crash
   bug = bug_of(crash.detail, name_bug)
-  @crashes.record(steps[..crash.at + 1], crash.detail, bug)
+  @crashes.record(steps[..crash.at + 1], crash.detail, bug, purpose)
   NamedCrash { at: crash.at, detail: crash.detail, bug }
 }
 
@@ -142,7 +145,7 @@ pub fn Bench.reproduce(
 
   sent = steps[..crash.at + 1]
   for _ in 0..2 {
-    again = try @run(sent, check, name_bug)
+    again = try @run(sent, :rerun, check, name_bug)
     if again.bug != crash.bug { continue }
 
     // A slow death may be noticed sooner, but then its detail isn't that of these messages.

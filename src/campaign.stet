@@ -3,12 +3,13 @@
 import grants
 import ./bench { BadReply, Bench, fails_to_confirm, has_crashed, was_rerun }
 import ./crash_log {
-  crashed_at_end_of, has_lost_no_crash, has_saved_each_crash, is_named, is_saved, is_whole,
+  NamedCrash, crashed_at_end_of, has_lost_no_crash, has_saved_each_crash, is_named, is_saved,
+  is_whole,
 }
 import ./findings { Finding, save_again, save_new }
-import ./paths { Message, Step, carries, messages_of }
+import ./paths { Message, Step, carries, messages_of, trace_path }
 import ./shrink { shrink }
-import ./transport { Crash, Verdict, deliver }
+import ./transport { Verdict, deliver }
 import ./walk { walk }
 
 // It can't be 0, since a plan that sends nothing would always pass.
@@ -60,6 +61,12 @@ pub spec fn is_complete(plan: Plan, findings: [Finding]) -> Bool {
     }
 }
 
+// The finding's shrinking has ended, and its file has been replaced with it.
+spec fn is_finished(finding: Finding) -> Bool {
+  finding.status is not (:unfinished | :met_while_shrinking)
+    and any save_again(saved) returned _ { identical(saved, finding) }
+}
+
 // Some run has crashed the target.
 spec fn has_seen_crash() -> Bool {
   any deliver returned run { run.crash is not none }
@@ -100,7 +107,8 @@ pub fn run_plan<Session: Owned, Reply: Owned>(
 }
 
 // Sends one of the plan's sequences. If that crashes the target, it's shrunk and saved, and its
-// finding is returned, followed by those that were met while shrinking it.
+// finding is returned, followed by those of the bugs that were met on the way, which are shrunk
+// too.
 fn fuzz_sequence<Session: Owned, Reply: Owned>(
   edit bench: Bench<Session, Reply>,
   plan: Plan,
@@ -130,10 +138,7 @@ fn fuzz_sequence<Session: Owned, Reply: Owned>(
   // Nothing more is sent until that crash has been saved, and the finished finding is saved too.
   claim before deliver { not has_seen_crash() or save_new returned _ }
   claim not has_seen_crash() or save_new called
-  claim if succeeds and result.first() is some(finding) {
-    not finding.status is :unfinished
-      and any save_again(saved) returned _ { identical(saved, finding) }
-  }
+  claim if succeeds and result.first() is some(finding) { is_finished(finding) }
 
   // The same goes for each crash that's met while shrinking, if its bug is new.
   claim before deliver(protocol: followed) { (old bench).may_send(followed) }
@@ -145,14 +150,13 @@ fn fuzz_sequence<Session: Owned, Reply: Owned>(
 
   claim if succeeds {
     every at in 1..result.size {
-      result[at].status is :met_while_shrinking
-        and any save_new(saved) returned _ { identical(saved, result[at]) }
+      is_finished(result[at])
+        or (result[at].status is :met_while_shrinking
+          and any save_new(saved) returned _ { identical(saved, result[at]) })
     }
   }
 
-  // The only file that it replaces is the one that it made for the sequence's own crash. It does
-  // that once, and keeps the bug and the original.
-  claim save_again.calls.size <= 1
+  // It only replaces a file that it made for the same finding, and keeps the bug and the original.
   claim before save_again(finding) {
     any save_new(saved) returned _ {
       saved.file == finding.file
@@ -164,19 +168,40 @@ fn fuzz_sequence<Session: Owned, Reply: Owned>(
 
   steps = walk(bench.protocol, plan.seed, index, plan.length)
   bench.crashes.begin(plan.seed, index)
-  crash = bench.run(steps, check, name_bug) else return []
-  var finding = bench.crashes.findings[0]
-  if shrink(edit bench, steps, crash, check, name_bug) is some(best) {
-    finding = Finding {
-      ..finding,
-      status: :shrunk,
-      messages: messages_of(best.steps),
-      detail: best.detail,
+  if bench.run(steps, :planned, check, name_bug) is none { return [] }
+
+  // The log grows as shrinking meets new bugs.
+  var findings = List<Finding>()
+  while findings.size < bench.crashes.findings.size {
+    var finding = bench.crashes.findings[findings.size]
+    if not bench.crashes.possible_flukes.has(finding.bug) {
+      shrink_finding(edit bench, edit finding, check, name_bug)
+      save_again(finding, folder)
     }
+
+    findings.push(finding)
+  }
+
+  findings
+}
+
+// Shrinks a finding that has only its original so far, and gives it the status that it ends with.
+fn shrink_finding<Session: Owned, Reply: Owned>(
+  edit bench: Bench<Session, Reply>,
+  edit finding: Finding,
+  check: fn(Step, Reply) -> Verdict,
+  name_bug: fn(Text) -> Text,
+) {
+  steps = trace_path(bench.protocol, finding.original) catch _ {
+    panic("only a legal path is ever sent")
+  }
+
+  crash = NamedCrash { at: steps.size - 1, detail: finding.original_detail, bug: finding.bug }
+  if shrink(edit bench, steps, crash, check, name_bug) is some(best) {
+    finding.status = :shrunk
+    finding.messages = messages_of(best.steps)
+    finding.detail = best.detail
   } else {
     finding.status = :not_reproduced
   }
-
-  save_again(finding, folder)
-  [finding].list() + bench.crashes.findings[1..]
 }

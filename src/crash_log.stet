@@ -1,9 +1,12 @@
 // Decides which of a campaign's crashes get a finding, and saves each of those as it happens.
 
 import grants
-import ./findings { Finding, Status, save_new }
+import ./findings { Finding, save_new }
 import ./paths { Message, Step, carries, messages_of }
 import ./transport { deliver }
+
+// Why a run is made: it's one of the plan's sequences, a shrink candidate, or a rerun of a crash.
+pub type Purpose = planned | candidate | rerun
 
 // A run's crash, with the name of its bug.
 pub data NamedCrash { at: Size, detail: Text, bug: Text }
@@ -18,6 +21,7 @@ pub type CrashLog {
   pub readonly seed: Int = 0,
   pub readonly index: Size = 0,
   pub readonly findings: List<Finding> = [],
+  pub readonly possible_flukes: Set<Text> = Set(),  // The bugs that were first met in a rerun.
   // The number in the last of their names. Each try at a name waits for the disk, and there may be
   // thousands, so the search for a free one goes on from here.
   last_number: Size = 0,
@@ -65,7 +69,16 @@ spec fn has_crashed_with(detail: Text) -> Bool {
   any deliver returned run { run.crash is some(crash) and crash.detail == detail }
 }
 
-// The log has only grown, by crashes that really happened and were saved, and it has missed none.
+// The finding is a crash that really happened, and it has been saved whole.
+pub spec fn was_logged(finding: Finding) -> Bool {
+  is_whole(finding)
+    and crashed_at_end_of(finding.original, finding.original_detail)
+    and is_named(finding.original_detail, finding.bug)
+    and any save_new(saved) returned _ { identical(saved, finding) }
+}
+
+// Shrinking has only added to the log, crashes that really happened and were saved, and it has
+// missed none.
 pub spec fn has_logged(earlier: CrashLog, now: CrashLog) -> Bool {
   now.seed == earlier.seed
     and now.index == earlier.index
@@ -74,11 +87,7 @@ pub spec fn has_logged(earlier: CrashLog, now: CrashLog) -> Bool {
       if at < earlier.findings.size {
         identical(finding, earlier.findings[at])
       } else {
-        finding.status == (if at == 0 { Status.unfinished } else { :met_while_shrinking })
-          and is_whole(finding)
-          and crashed_at_end_of(finding.original, finding.original_detail)
-          and is_named(finding.original_detail, finding.bug)
-          and any save_new(saved) returned _ { identical(saved, finding) }
+        finding.status == :met_while_shrinking and was_logged(finding)
       }
     })
     and (every bug in now.bugs { earlier.bugs.has(bug) or is_saved(bug) })
@@ -92,13 +101,13 @@ pub fn CrashLog.begin(edit self, seed: Int, index: Size) {
   @seed = seed
   @index = index
   @findings = []
+  @possible_flukes.clear()
   @last_number = 0
 }
 
-// A sequence's first crash is its own. Any later one was met while shrinking it, and only gets a
-// finding if its bug is new.
-pub fn CrashLog.record(edit self, sent: [Step], detail: Text, bug: Text) {
-  is_own = @findings.is_empty()
+// A crash that's met while shrinking only gets a finding if its bug is new.
+pub fn CrashLog.record(edit self, sent: [Step], detail: Text, bug: Text, purpose: Purpose) {
+  is_own = purpose == :planned
   if not is_own and @bugs.has(bug) { return }
   messages = messages_of(sent)
   var finding = Finding {
@@ -116,4 +125,5 @@ pub fn CrashLog.record(edit self, sent: [Step], detail: Text, bug: Text) {
   @last_number = as_cleanup(() => save_new(edit finding, @folder, after: @last_number))
   @bugs.add(bug)
   @findings.push(finding)
+  if purpose == :rerun { @possible_flukes.add(bug) }
 }

@@ -6,7 +6,8 @@ with Fs, Disk, FileInfo, FileControl = FakeDisk.new()
 // Returns how many files it began to write.
 fn record_ping(edit log: CrashLog, detail: Text) -> Int {
   before = Disk.draft.calls.size
-  log.record([Step { from: "on", message: plain("ping"), to: "on" }], detail, bug: detail)
+  purpose: Purpose = if log.findings.is_empty() { :planned } else { :candidate }
+  log.record([Step { from: "on", message: plain("ping"), to: "on" }], detail, bug: detail, purpose)
   Disk.draft.calls.size - before
 }
 

@@ -10,7 +10,7 @@ pub type Status =
   | shrunk  // `messages` crashed the target again when it was rerun.
   | not_reproduced  // No rerun confirmed the original's crash, so it wasn't shrunk.
   | unfinished  // The fuzzer stopped before it had finished shrinking. Only a file can say this.
-  // A run that was shrinking another crash met a new bug. It isn't shrunk.
+  // A run that was shrinking another crash met a new bug, which hasn't been shrunk.
   | met_while_shrinking
 
 pub data Finding {

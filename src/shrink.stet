@@ -96,7 +96,7 @@ fn adopt<Session: Owned, Reply: Owned>(
   }
 
   if candidate.is_empty() { return false }
-  crash = bench.run(candidate, check, name_bug) else return false
+  crash = bench.run(candidate, :candidate, check, name_bug) else return false
   if crash.bug != best.bug { return false }
   best = bench.reproduce(candidate, crash, check, name_bug) else return false
   true

@@ -17,8 +17,8 @@ fn shrunk(protocol: Protocol, messages: [Message]) -> Text? {
     folder = grants.fake_folder()
     var bench = Bench.new(protocol, transport, folder)
     steps = trace_path(protocol, messages)
-    crash =
-      bench.run(steps, (_, _) => :accept, detail => detail) else panic("the sequence doesn't crash")
+    crash = bench.run(steps, :planned, (_, _) => :accept, detail => detail)
+      else panic("the sequence doesn't crash")
     best = shrink(edit bench, steps, crash, (_, _) => :accept, detail => detail) else return none
     outline(best.steps.map(step => step.message))
   })
