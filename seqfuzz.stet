@@ -7,6 +7,7 @@ import error
 import grants
 import io
 import ./src/bench
+import ./src/bug_list
 import ./src/campaign
 import ./src/crash_log
 import ./src/findings
@@ -38,6 +39,7 @@ pub type Plan = campaign.Plan
 pub type Report = campaign.Report
 pub type Finding = findings.Finding
 pub type Status = findings.Status
+pub type FoundBug = bug_list.FoundBug
 pub type BadReply = bench.BadReply
 
 // Returns the sequence that a fuzzer sends for this plan and index, without sending anything.

@@ -97,7 +97,7 @@ fn saved_findings() -> List<Finding> {
 
 test "a sound target is sent just the seed's sequences, and nothing is saved" {
   plan = Plan { seed: 3, sequences: 20 }
-  expect fuzz(plan) == Report { findings: [], bad_replies: [] }
+  expect fuzz(plan) == Report { findings: [], bad_replies: [], bugs: [] }
   expect FakeTarget.runs == List.filled_by(20, index => sequence(file_server(), plan, index))
   expect saved_findings().is_empty()
 }
@@ -543,10 +543,16 @@ fn expect_saved(findings: [Finding]) {
   expect saved_findings().sorted_by(each => each.file) == findings.sorted_by(each => each.file)
 }
 
+const bugs_of_one_set: List<FoundBug> = [
+  FoundBug { name: "overflow", sequences: [0], file: "crash-5-0.json" },
+  FoundBug { name: "stack smash", sequences: [], file: "crash-5-0.2.json" },
+  FoundBug { name: "assert", sequences: [], file: "crash-5-0.3.json" },
+]
+
 test "each new bug that's met while shrinking gets a finding, and is shrunk in its turn" {
   FakeTarget.bugs = three_bugs()
-  findings = fuzz(Plan { seed: 5, sequences: 1, length: 1 }, set_protocol).findings
-  expect FakeTarget.runs.size == 55
+  Report { findings, bugs, .. } = fuzz(one_set, set_protocol)
+  expect FakeTarget.runs.size == 55 and bugs == bugs_of_one_set
   expect findings.map(summary) == [
     "crash-5-0.json shrunk: set(900) overflow, from set(999) overflow",
     "crash-5-0.2.json shrunk: set(400) stack smash, from set(500) stack smash",
@@ -623,7 +629,8 @@ test "crashes with equal names are one bug, and their details are kept whole" {
   _ = fuzz(one_set, set_protocol)
   plain_runs = FakeTarget.runs
   start_afresh()
-  findings = fuzz_with_addresses(before_at).findings
+  Report { findings, bugs, .. } = fuzz_with_addresses(before_at)
+  expect bugs == bugs_of_one_set
   expect FakeTarget.runs == plain_runs and findings.all(each => each.status == :shrunk)
   expect findings.map(each => outline(each.messages)) == ["set(900)", "set(400)", "set(100)"]
   expect findings.map(each => each.bug) == ["overflow", "stack smash", "assert"]
@@ -699,6 +706,10 @@ fn open_once_saved(script: Script) -> FakeSession {
 }
 
 fn fuzz_by_script(plan: Plan, protocol: Protocol, script: Script) -> List<Finding> {
+  report_by_script(plan, protocol, script).findings
+}
+
+fn report_by_script(plan: Plan, protocol: Protocol, script: Script) -> Report {
   start_afresh()
   runs.keeping(() => {
     transport = Transport<FakeSession, Text> {
@@ -706,7 +717,7 @@ fn fuzz_by_script(plan: Plan, protocol: Protocol, script: Script) -> List<Findin
       send: (edit session, message) => send_by_script(edit session, message, script),
     }
 
-    Fuzzer { protocol, transport }.run(plan, grants.fake_folder(), expect_ok, before_at).findings
+    Fuzzer { protocol, transport }.run(plan, grants.fake_folder(), expect_ok, before_at)
   })
 }
 
@@ -833,7 +844,7 @@ test "however a target crashes, a finding's own messages gave each of its detail
 }
 
 // With a narrow field, shrinking is soon over, so a script reaches met bugs and later sequences.
-test "however a target crashes, the runs and the findings are those of a plain model" (
+test "however a target crashes, the runs and the report are those of a plain model" (
   seed: Int,
   draws: [Draws; 3],
   is_narrow: Bool,
@@ -843,10 +854,10 @@ test "however a target crashes, the runs and the findings are those of a plain m
   var expected = Model { plan, script: draws.flat_map(script_of) }
   for index in 0..plan.sequences { expected.fuzz(index, sequence(protocol, plan, index)) }
 
-  findings = fuzz_by_script(plan, protocol, expected.script)
+  report = report_by_script(plan, protocol, expected.script)
   expect FakeTarget.runs == expected.runs
-  expect findings == expected.findings
-  expect_saved(findings)
+  expect report.findings == expected.findings and report.bugs == expected.bugs
+  expect_saved(report.findings)
 }
 
 // It computes without any wait, so another task's cancel can only arrive after its crash.

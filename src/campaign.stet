@@ -2,6 +2,7 @@
 
 import grants
 import ./bench { BadReply, Bench, fails_to_confirm, has_crashed, was_rerun }
+import ./bug_list { FoundBug, list_bugs }
 import ./crash_log {
   NamedCrash, crashed_at_end_of, has_lost_no_crash, has_saved_each_crash, is_named, is_saved,
   is_whole,
@@ -20,7 +21,10 @@ pub data Plan { seed: Int, sequences: Count = 100, length: Count = 50 }
 
 // There's a finding for each sequence that crashed, followed by one for each new bug that was
 // met while shrinking it. There's a bad reply for each reason that the check gave.
-pub data Report { findings: List<Finding>, bad_replies: List<BadReply> }
+pub data Report { findings: List<Finding>, bad_replies: List<BadReply>, bugs: List<FoundBug> = [] }
+
+// What came of one of the plan's sequences. It has a bug if it crashed the target.
+data Fuzzed { bug: Text?, findings: List<Finding> }
 
 // All that the finding says about the target has really happened.
 pub spec fn is_truthful(finding: Finding) -> Bool {
@@ -55,7 +59,7 @@ pub spec fn is_complete(plan: Plan, findings: [Finding]) -> Bool {
       }
     })
     and every fuzz_sequence returned answer {
-      every found in answer {
+      every found in answer.findings {
         any finding in findings { identical(finding, found) }
       }
     }
@@ -95,15 +99,18 @@ pub fn run_plan<Session: Owned, Reply: Owned>(
   claim save_new failed _ or has_lost_no_crash()
 
   folder.make_folders(".")
-  var findings = List<Finding>()
+  var findings = List<Finding>(), crashes = Map<Size, Text>()
   for index in 0..plan.sequences {
     invariant has_lost_no_crash()
     invariant every bug in bench.crashes.bugs { is_saved(bug) }
 
-    findings.append(fuzz_sequence(edit bench, plan, index, folder, check, name_bug))
+    fuzzed = fuzz_sequence(edit bench, plan, index, folder, check, name_bug)
+    if fuzzed.bug is some(bug) { crashes[index] = bug }
+    findings.append(fuzzed.findings)
   }
 
-  Report { findings, bad_replies: bench.bad_replies.values() }
+  bugs = list_bugs(findings, crashes)
+  Report { findings, bad_replies: bench.bad_replies.values(), bugs }
 }
 
 // Sends one of the plan's sequences. If that crashes the target, it's shrunk and saved, and its
@@ -116,19 +123,22 @@ fn fuzz_sequence<Session: Owned, Reply: Owned>(
   folder: grants.Writable,
   check: fn(Step, Reply) -> Verdict,
   name_bug: fn(Text) -> Text,
-) -> List<Finding> {
+) -> Fuzzed {
   claim if succeeds { deliver never failed }
   claim before save_new(finding) { is_truthful(finding) }
   claim before save_again(finding) { is_truthful(finding) }
   claim if succeeds {
-    every finding in result { is_truthful(finding) }
+    every finding in result.findings { is_truthful(finding) }
   }
 
   // It sends the sequence that the seed gives, and any crash at all gets a finding.
   spec planned = walk(old bench.protocol, plan.seed, index, plan.length)
   claim before deliver(steps: sent) { deliver called or identical(sent, planned) }
-  claim if succeeds { deliver called and result.is_empty() == not has_seen_crash() }
-  claim if succeeds and result.first() is some(finding) {
+  claim if succeeds {
+    deliver called and result.findings.is_empty() == not has_seen_crash()
+  }
+
+  claim if succeeds and result.findings.first() is some(finding) {
     finding.seed == plan.seed
       and finding.index == index
       and finding.original.size <= planned.size
@@ -138,7 +148,7 @@ fn fuzz_sequence<Session: Owned, Reply: Owned>(
   // Nothing more is sent until that crash has been saved, and the finished finding is saved too.
   claim before deliver { not has_seen_crash() or save_new returned _ }
   claim not has_seen_crash() or save_new called
-  claim if succeeds and result.first() is some(finding) { is_finished(finding) }
+  claim if succeeds and result.findings.first() is some(finding) { is_finished(finding) }
 
   // The same goes for each crash that's met while shrinking, if its bug is new.
   claim before deliver(protocol: followed) { (old bench).may_send(followed) }
@@ -149,10 +159,10 @@ fn fuzz_sequence<Session: Owned, Reply: Owned>(
   }
 
   claim if succeeds {
-    every at in 1..result.size {
-      is_finished(result[at])
-        or (result[at].status is :met_while_shrinking
-          and any save_new(saved) returned _ { identical(saved, result[at]) })
+    every at in 1..result.findings.size {
+      is_finished(result.findings[at])
+        or (result.findings[at].status is :met_while_shrinking
+          and any save_new(saved) returned _ { identical(saved, result.findings[at]) })
     }
   }
 
@@ -168,7 +178,7 @@ fn fuzz_sequence<Session: Owned, Reply: Owned>(
 
   steps = walk(bench.protocol, plan.seed, index, plan.length)
   bench.crashes.begin(plan.seed, index)
-  if bench.run(steps, :planned, check, name_bug) is none { return [] }
+  crash = bench.run(steps, :planned, check, name_bug) else return Fuzzed { bug: none, findings: [] }
 
   // The log grows as shrinking meets new bugs.
   var findings = List<Finding>()
@@ -182,7 +192,7 @@ fn fuzz_sequence<Session: Owned, Reply: Owned>(
     findings.push(finding)
   }
 
-  findings
+  Fuzzed { bug: crash.bug, findings }
 }
 
 // Shrinks a finding that has only its original so far, and gives it the status that it ends with.

@@ -13,6 +13,9 @@ pub type Status =
   // A run that was shrinking another crash met a new bug, which hasn't been shrunk.
   | met_while_shrinking
 
+// The bug has had its turn at being shrunk.
+pub fn Status.settles_bug(self) -> Bool { self is :shrunk }
+
 pub data Finding {
   seed: Int,
   index: Size,  // Which of the seed's sequences crashed, or was being shrunk.

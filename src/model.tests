@@ -1,7 +1,7 @@
 // A slow, plain model of a campaign, which shares no logic with the package. Its protocol has one
 // state, and one kind of message, `set`, whose field `v` starts at 0. A sequence has at most 7.
 
-import ../seqfuzz { Crash, Finding, Message, Plan, Status }
+import ../seqfuzz { Crash, Finding, FoundBug, Message, Plan, Status }
 
 // How a flaky target crashes in each run, whatever it's sent. It survives any run that ends before
 // that crash's position, and all those that come after the script's end.
@@ -14,6 +14,7 @@ pub data Model {
   script: Script,
   runs: List<List<Message>> = [],
   findings: List<Finding> = [],
+  bugs: List<FoundBug> = [],
   first_met_in_reruns: List<Text> = [],
 }
 
@@ -21,6 +22,10 @@ pub fn Model.fuzz(edit self, index: Size, messages: [Message]) {
   crash = @send(messages) else return
   var at = @findings.size
   @add_finding(index, :unfinished, crash)
+  for edit bug in @bugs {
+    if bug.name == before_at(crash.detail) { bug.sequences.push(index) }
+  }
+
   @shrink(at)
   while at + 1 < @findings.size {
     at += 1
@@ -43,16 +48,19 @@ fn Model.send(edit self, messages: [Message]) -> Crash? {
 fn Model.add_finding(edit self, index: Size, status: Status, crash: Crash) {
   number = @findings.count(each => each.index == index) + 1
   sent = copy @runs[@runs.size - 1]
+  name = before_at(crash.detail)
+  file = "crash-{@plan.seed}-{index}{if number == 1 { "" } else { ".{number}" }}.json"
+  if @bugs.all(bug => bug.name != name) { @bugs.push(FoundBug { name, file }) }
   @findings.push(Finding {
     seed: @plan.seed,
     index,
     status,
-    bug: before_at(crash.detail),
+    bug: name,
     messages: sent,
     detail: crash.detail,
     original: sent,
     original_detail: crash.detail,
-    file: "crash-{@plan.seed}-{index}{if number == 1 { "" } else { ".{number}" }}.json",
+    file,
   })
 }
 
@@ -102,6 +110,9 @@ fn Model.shrink(edit self, at: Size) {
   }
 
   @findings[at].status = :shrunk
+  for edit bug in @bugs {
+    if bug.name == finding.bug { bug.file = finding.file }
+  }
 }
 
 fn Model.drop_chunks(edit self, at: Size) {
