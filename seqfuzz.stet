@@ -56,9 +56,9 @@ pub data Fuzzer<Session: Owned, Reply: Owned> {
 }
 
 // Sends the plan's sequences. Each that crashes the target is shrunk and saved in the folder, which
-// is made if it's missing. A new bug that's met while shrinking is saved and shrunk too. If
-// the transport or the folder fails, or the task is canceled, this fails, and the crashes that were
-// saved by then stay there.
+// is made if it's missing, unless its bug has been shrunk already. A new bug that's met while
+// shrinking is saved and shrunk too. If the transport or the folder fails, or the task is canceled,
+// this fails, and the crashes that were saved by then stay there.
 //
 // `name_bug` is given each crash's detail, and crashes that get equal names are the same bug.
 pub fn Fuzzer.run(

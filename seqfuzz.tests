@@ -102,20 +102,20 @@ test "a sound target is sent just the seed's sequences, and nothing is saved" {
   expect saved_findings().is_empty()
 }
 
-test "each crash is shrunk and saved" {
+test "a bug is shrunk and saved once, and each sequence that it crashed is listed" {
   FakeTarget.bugs = [overflow]
-  plan = Plan { seed: 3, sequences: 30 }
+  plan = Plan { seed: each(3..13), sequences: 30 }
   report = fuzz(plan)
   crashing = List
     .filled_by(30, index => index)
     .filter(index => replay(sequence(file_server(), plan, index)).crash is not none)
-  expect crashing.size >= 5 and report.findings.map(finding => Int(finding.index)) == crashing
-  expect saved_findings().sorted_by(finding => finding.index) == report.findings
-  for finding in report.findings {
-    expect finding.status == :shrunk and finding.detail == "overflow"
-    expect outline(finding.messages) == "login(1) open write(1000,0) close"
-    expect finding.original == sequence(file_server(), plan, finding.index)[..finding.original.size]
-  }
+  [bug] = report.bugs else panic("there's one bug")
+  [finding] = report.findings else panic("it has one finding")
+  expect crashing.size >= 5 and bug.sequences.map(Int) == crashing and bug.file == finding.file
+  expect saved_findings() == [finding] and finding.index == crashing[0]
+  expect finding.status == :shrunk and finding.detail == "overflow"
+  expect outline(finding.messages) == "login(1) open write(1000,0) close"
+  expect finding.original == sequence(file_server(), plan, finding.index)[..finding.original.size]
 }
 
 test "a crash doesn't shrink into a shallower bug" {
@@ -170,7 +170,12 @@ fn runs_for(plan: Plan, sequences: Size) -> Size {
 }
 
 test "wherever the transport fails, the fuzzer stops with that failure and just the real crashes" {
-  FakeTarget.bugs = [Bug { detail: "boom", triggers: [Trigger { kind: "write" }] }]
+  backward = Trigger { kind: "write", fields: [Field { name: "offset", low: -500, high: -1 }] }
+  FakeTarget.bugs = [
+    Bug { detail: "boom", triggers: [big_write] },
+    Bug { detail: "underflow", triggers: [backward] },
+  ]
+
   (plan, failure) = (Plan { seed: 5, sequences: 3, length: 5 }, any_failure())
   first_runs = List.filled_by(plan.sequences + 1, index => runs_for(plan, index))
   start_afresh()
@@ -595,18 +600,31 @@ test "a met bug that doesn't happen again isn't reproduced" {
   expect_saved(findings)
 }
 
-test "a bug that an earlier sequence met isn't new" {
+test "a sequence that crashes with a bug that's been shrunk gets no finding and no rerun" {
   FakeTarget.bugs = three_bugs()
-  findings = fuzz(Plan { seed: 14, sequences: 2, length: 1 }, set_protocol).findings
-  expect findings.map(summary) == [
+  report = fuzz(Plan { seed: 14, sequences: 8, length: 1 }, set_protocol)
+  expect FakeTarget.runs.size == 62
+  expect FakeTarget.runs[55..].map(outline) == [959, 0, 1, 0, 573, 63, 395].map(v => "set({v})")
+  expect report.findings.map(summary) == [
     "crash-14-0.json shrunk: set(900) overflow, from set(1000) overflow",
     "crash-14-0.2.json shrunk: set(400) stack smash, from set(500) stack smash",
     "crash-14-0.3.json shrunk: set(100) assert, from set(250) assert",
-    "crash-14-1.json shrunk: set(900) overflow, from set(959) overflow",
   ]
 
+  expect report.bugs == [
+    FoundBug { name: "overflow", sequences: [0, 1], file: "crash-14-0.json" },
+    FoundBug { name: "stack smash", sequences: [5], file: "crash-14-0.2.json" },
+    FoundBug { name: "assert", sequences: [], file: "crash-14-0.3.json" },
+  ]
+
+  expect_saved(report.findings)
+}
+
+test "an earlier campaign's findings don't make a crash a repeat" {
+  FakeTarget.bugs = three_bugs()
+  findings = fuzz(one_set, set_protocol).findings + fuzz(one_set, set_protocol).findings
+  expect findings.size == 6
   expect_saved(findings)
-  expect FakeTarget.runs.map(run => outline(run)).has("set(480)")
 }
 
 // Each detail ends in the number of its run, counting from 1, as another might in an address.
@@ -732,7 +750,7 @@ fn script_of(draws: Draws) -> Script {
   }))
 }
 
-test "however a target crashes, each sequence's crash and each new bug gets just one finding" (
+test "however a target crashes, each new bug and each planned crash but a repeat gets a finding" (
   seed: Int,
   draws: Draws,
 ) {
@@ -746,7 +764,9 @@ test "however a target crashes, each sequence's crash and each new bug gets just
   for run in 0..FakeTarget.runs.size {
     crash = crash_in(run, script) else continue
     is_planned = first_runs.has(run)
-    if not is_planned and not has_new_bug(run, script) { continue }
+    is_repeat =
+      findings[..count].any(each => each.bug == before_at(crash.detail) and each.status == :shrunk)
+    if is_repeat or (not is_planned and not has_new_bug(run, script)) { continue }
     index = if run < first_runs[1] { 0 } else { 1 }
     number = if is_planned { 1 } else { number + 1 }
     finding = findings.get(count) else panic("run {run}'s crash has no finding")
@@ -815,6 +835,16 @@ test "a rerun that crashes with another bug confirms nothing, even at its last m
     ("crash-1-0.2.json", "met_while_shrinking", 6, "fluke"),
   ]
   expect_saved(findings)
+}
+
+test "a bug that wasn't reproduced has another chance in a later sequence" {
+  var script: Script = List.filled(100, some(real))
+  script[1] = none
+  report = report_by_script(Plan { ..six_pings, sequences: 3 }, ping_protocol, script)
+  expect report.findings.map(brief)
+    == [("crash-1-0.json", "not_reproduced", 6, "real"), ("crash-1-1.json", "shrunk", 6, "real")]
+  expect report.bugs == [FoundBug { name: "real", sequences: [0, 1, 2], file: "crash-1-1.json" }]
+  expect_saved(report.findings)
 }
 
 test "a rerun that crashes sooner with the same bug confirms it, but doesn't give its detail" {

@@ -80,6 +80,10 @@ fn print_report(report: Report) {
     Console.print("  {finding.status}: {finding.messages.map(request_line).join(", ")}")
   }
 
+  for bug in report.bugs {
+    Console.print("{bug.name}: sequences {bug.sequences}, see {bug.file}")
+  }
+
   for bad in report.bad_replies {
     Console.print("{bad.reason}: {bad.messages().map(request_line).join(", ")}")
   }

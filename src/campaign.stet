@@ -4,8 +4,8 @@ import grants
 import ./bench { BadReply, Bench, fails_to_confirm, has_crashed, was_rerun }
 import ./bug_list { FoundBug, list_bugs }
 import ./crash_log {
-  NamedCrash, crashed_at_end_of, has_lost_no_crash, has_saved_each_crash, is_named, is_saved,
-  is_whole,
+  NamedCrash, bug_of, crashed_at_end_of, has_lost_no_crash, has_saved_each_crash, is_named,
+  is_saved, is_whole,
 }
 import ./findings { Finding, save_again, save_new }
 import ./paths { Message, Step, carries, messages_of, trace_path }
@@ -19,8 +19,9 @@ pub type Count = Size where it >= 1
 // A sequence has `length` messages, unless it comes to a state that has no way out.
 pub data Plan { seed: Int, sequences: Count = 100, length: Count = 50 }
 
-// There's a finding for each sequence that crashed, followed by one for each new bug that was
-// met while shrinking it. There's a bad reply for each reason that the check gave.
+// There's a finding for each sequence that crashed, unless its bug was settled by then. It's
+// followed by one for each new bug that was met while shrinking it. There's a bad reply for each
+// reason that the check gave.
 pub data Report { findings: List<Finding>, bad_replies: List<BadReply>, bugs: List<FoundBug> = [] }
 
 // What came of one of the plan's sequences. It has a bug if it crashed the target.
@@ -71,6 +72,11 @@ spec fn is_finished(finding: Finding) -> Bool {
     and any save_again(saved) returned _ { identical(saved, finding) }
 }
 
+// The only run so far has crashed the target with one of these bugs.
+spec fn is_repeat(settled: Set<Text>) -> Bool {
+  deliver.calls.size == 1 and any bug_of returned bug { settled.has(bug) }
+}
+
 // Some run has crashed the target.
 spec fn has_seen_crash() -> Bool {
   any deliver returned run { run.crash is not none }
@@ -113,9 +119,9 @@ pub fn run_plan<Session: Owned, Reply: Owned>(
   Report { findings, bad_replies: bench.bad_replies.values(), bugs }
 }
 
-// Sends one of the plan's sequences. If that crashes the target, it's shrunk and saved, and its
-// finding is returned, followed by those of the bugs that were met on the way, which are shrunk
-// too.
+// Sends one of the plan's sequences. If that crashes the target with a bug that isn't settled, it's
+// shrunk and saved, and its finding is returned, followed by those of the bugs that were met on the
+// way, which are shrunk too.
 fn fuzz_sequence<Session: Owned, Reply: Owned>(
   edit bench: Bench<Session, Reply>,
   plan: Plan,
@@ -131,11 +137,13 @@ fn fuzz_sequence<Session: Owned, Reply: Owned>(
     every finding in result.findings { is_truthful(finding) }
   }
 
-  // It sends the sequence that the seed gives, and any crash at all gets a finding.
+  // It sends the sequence that the seed gives, and any crash gets a finding unless it's a repeat.
   spec planned = walk(old bench.protocol, plan.seed, index, plan.length)
   claim before deliver(steps: sent) { deliver called or identical(sent, planned) }
   claim if succeeds {
-    deliver called and result.findings.is_empty() == not has_seen_crash()
+    deliver called
+      and (result.bug is not none) == has_seen_crash()
+      and result.findings.is_empty() == (result.bug is none or is_repeat(old bench.crashes.settled))
   }
 
   claim if succeeds and result.findings.first() is some(finding) {
@@ -147,7 +155,7 @@ fn fuzz_sequence<Session: Owned, Reply: Owned>(
 
   // Nothing more is sent until that crash has been saved, and the finished finding is saved too.
   claim before deliver { not has_seen_crash() or save_new returned _ }
-  claim not has_seen_crash() or save_new called
+  claim not has_seen_crash() or is_repeat(old bench.crashes.settled) or save_new called
   claim if succeeds and result.findings.first() is some(finding) { is_finished(finding) }
 
   // The same goes for each crash that's met while shrinking, if its bug is new.
@@ -180,13 +188,15 @@ fn fuzz_sequence<Session: Owned, Reply: Owned>(
   bench.crashes.begin(plan.seed, index)
   crash = bench.run(steps, :planned, check, name_bug) else return Fuzzed { bug: none, findings: [] }
 
-  // The log grows as shrinking meets new bugs.
+  // The log has no findings if this crash is a repeat. Otherwise it grows as shrinking meets new
+  // bugs.
   var findings = List<Finding>()
   while findings.size < bench.crashes.findings.size {
     var finding = bench.crashes.findings[findings.size]
     if not bench.crashes.possible_flukes.has(finding.bug) {
       shrink_finding(edit bench, edit finding, check, name_bug)
       save_again(finding, folder)
+      if finding.status.settles_bug() { bench.crashes.settle(finding.bug) }
     }
 
     findings.push(finding)

@@ -16,7 +16,8 @@ pub fn bug_of(detail: Text, name_bug: fn(Text) -> Text) -> Text { name_bug(detai
 
 pub type CrashLog {
   folder: read grants.Writable,
-  pub readonly bugs: Set<Text> = Set(),  // All that the campaign has saved.
+  pub readonly bugs: Set<Text> = Set(),     // All that the campaign has saved.
+  pub readonly settled: Set<Text> = Set(),  // Those that have had their turn at being shrunk.
   // The sequence that's being fuzzed, and its findings as they were first saved. Its own is first.
   pub readonly seed: Int = 0,
   pub readonly index: Size = 0,
@@ -82,6 +83,7 @@ pub spec fn was_logged(finding: Finding) -> Bool {
 pub spec fn has_logged(earlier: CrashLog, now: CrashLog) -> Bool {
   now.seed == earlier.seed
     and now.index == earlier.index
+    and identical(now.settled, earlier.settled)
     and now.findings.size >= earlier.findings.size
     and (every at, finding in now.findings {
       if at < earlier.findings.size {
@@ -105,10 +107,13 @@ pub fn CrashLog.begin(edit self, seed: Int, index: Size) {
   @last_number = 0
 }
 
-// A crash that's met while shrinking only gets a finding if its bug is new.
+pub fn CrashLog.settle(edit self, bug: Text) { @settled.add(bug) }
+
+// A new bug always gets a finding. A known one only does if it has crashed one of the plan's
+// sequences and isn't settled, which gives a flaky bug another chance.
 pub fn CrashLog.record(edit self, sent: [Step], detail: Text, bug: Text, purpose: Purpose) {
   is_own = purpose == :planned
-  if not is_own and @bugs.has(bug) { return }
+  if @bugs.has(bug) and (not is_own or @settled.has(bug)) { return }
   messages = messages_of(sent)
   var finding = Finding {
     seed: @seed,

@@ -21,11 +21,13 @@ pub data Model {
 pub fn Model.fuzz(edit self, index: Size, messages: [Message]) {
   crash = @send(messages) else return
   var at = @findings.size
-  @add_finding(index, :unfinished, crash)
+  is_repeat = @findings.any(each => each.bug == before_at(crash.detail) and each.status == :shrunk)
+  if not is_repeat { @add_finding(index, :unfinished, crash) }
   for edit bug in @bugs {
     if bug.name == before_at(crash.detail) { bug.sequences.push(index) }
   }
 
+  if is_repeat { return }
   @shrink(at)
   while at + 1 < @findings.size {
     at += 1
