@@ -620,6 +620,42 @@ test "a sequence that crashes with a bug that's been shrunk gets no finding and 
   expect_saved(report.findings)
 }
 
+test "shrinking stops at the plan's limit, with the smallest sequence that a rerun confirmed" {
+  FakeTarget.bugs = three_bugs()
+  (shrink_runs, expected) = each(
+    (0, "out_of_runs set(999)"),
+    (6, "out_of_runs set(999), met_while_shrinking set(500)"),
+    (7, "out_of_runs set(937), met_while_shrinking set(500)"),
+    (17, "shrunk set(900), met_while_shrinking set(500)"),
+    (18, "shrunk set(900), out_of_runs set(500)"),
+  )
+
+  findings = fuzz(Plan { ..one_set, shrink_runs }, set_protocol).findings
+  expect FakeTarget.runs.size == shrink_runs + 1
+  expect findings.map(each => "{each.status.name} {outline(each.messages)}").join(", ") == expected
+  expect_saved(findings)
+}
+
+test "after the limit the campaign goes on, and only a bug that was left waiting gets a turn" {
+  FakeTarget.bugs = three_bugs()
+  report = fuzz(Plan { seed: 14, sequences: 8, length: 1, shrink_runs: 3 }, set_protocol)
+  expect FakeTarget.runs.size == 8 + 3 + 3
+  expect report.findings.map(each => "{each.file} {each.status.name}") == [
+    "crash-14-0.json out_of_runs",
+    "crash-14-0.2.json met_while_shrinking",
+    "crash-14-5.json out_of_runs",
+    "crash-14-5.2.json met_while_shrinking",
+  ]
+
+  expect report.bugs == [
+    FoundBug { name: "overflow", sequences: [0, 1], file: "crash-14-0.json" },
+    FoundBug { name: "stack smash", sequences: [5], file: "crash-14-5.json" },
+    FoundBug { name: "assert", sequences: [], file: "crash-14-5.2.json" },
+  ]
+}
+
+expect Plan { seed: 1 }.shrink_runs == 2000
+
 test "an earlier campaign's findings don't make a crash a repeat" {
   FakeTarget.bugs = three_bugs()
   findings = fuzz(one_set, set_protocol).findings + fuzz(one_set, set_protocol).findings
@@ -873,14 +909,17 @@ test "however a target crashes, a finding's own messages gave each of its detail
   }
 }
 
+type FewRuns = Int where 0 <= it <= 15
+
 // With a narrow field, shrinking is soon over, so a script reaches met bugs and later sequences.
 test "however a target crashes, the runs and the report are those of a plain model" (
   seed: Int,
   draws: [Draws; 3],
   is_narrow: Bool,
+  limit: FewRuns?,
 ) {
   protocol = set_protocol_up_to(if is_narrow { 2 } else { 1000 })
-  plan = Plan { seed, sequences: 4, length: 3 }
+  plan = Plan { seed, sequences: 4, length: 3, shrink_runs: limit else 2000 }
   var expected = Model { plan, script: draws.flat_map(script_of) }
   for index in 0..plan.sequences { expected.fuzz(index, sequence(protocol, plan, index)) }
 

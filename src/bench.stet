@@ -20,8 +20,12 @@ pub type Bench<Session: Owned, Reply: Owned> {
   pub readonly protocol: read Protocol,
   transport: read Transport<Session, Reply>,
   pub crashes: CrashLog,
+  pub readonly runs_left: Size = 0,  // For shrinking, until the plan's next sequence.
   pub readonly bad_replies: Map<Text, BadReply> = Map(),
 }
+
+// Shrinking needs a run, and has none left.
+pub data OutOfRuns {}
 
 // A sequence that has crashed the target with its bug when it was rerun. Only `Bench.reproduce`
 // makes one.
@@ -75,6 +79,11 @@ pub fn Bench.new(
 ) -> Bench<Session, Reply> {
   Bench { protocol, transport, crashes: CrashLog.new(folder) }
 }
+
+pub fn Bench.allow_runs(edit self, count: Size) { @runs_left = count }
+
+// This comes before each run that's made for shrinking.
+pub fn Bench.spend_run(edit self) { @runs_left = Size.of(@runs_left - 1) else fail OutOfRuns {} }
 
 // Every run of a campaign is made here, so a crash is recorded before anything more is sent.
 pub fn Bench.run(
@@ -139,12 +148,16 @@ pub fn Bench.reproduce(
     }
   }
 
-  claim if succeeds { deliver never failed and has_logged(old @crashes, @crashes) }
+  claim if succeeds or fails OutOfRuns(_) {
+    deliver never failed and has_logged(old @crashes, @crashes)
+  }
+
   claim before deliver(protocol: followed) { (old self).may_send(followed) }
   claim save_new failed _ or has_saved_each_crash(old @crashes.bugs)
 
   sent = steps[..crash.at + 1]
   for _ in 0..2 {
+    @spend_run()
     again = try @run(sent, :rerun, check, name_bug)
     if again.bug != crash.bug { continue }
 

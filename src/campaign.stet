@@ -16,8 +16,9 @@ import ./walk { walk }
 // It can't be 0, since a plan that sends nothing would always pass.
 pub type Count = Size where it >= 1
 
-// A sequence has `length` messages, unless it comes to a state that has no way out.
-pub data Plan { seed: Int, sequences: Count = 100, length: Count = 50 }
+// A sequence has `length` messages, unless it comes to a state that has no way out. At most
+// `shrink_runs` runs of shrinking follow it, counting reruns and those for the bugs that it meets.
+pub data Plan { seed: Int, sequences: Count = 100, length: Count = 50, shrink_runs: Size = 2000 }
 
 // There's a finding for each sequence that crashed, unless its bug was settled by then. It's
 // followed by one for each new bug that was met while shrinking it. There's a bad reply for each
@@ -37,6 +38,7 @@ pub spec fn is_truthful(finding: Finding) -> Bool {
     and match finding.status {
       :shrunk => crashed_when_rerun(finding.messages, finding.bug)
       :not_reproduced => is_whole(finding) and was_not_confirmed(finding.original, finding.bug)
+      :out_of_runs => is_whole(finding) or crashed_when_rerun(finding.messages, finding.bug)
       :unfinished | :met_while_shrinking => is_whole(finding)
     }
 }
@@ -186,6 +188,7 @@ fn fuzz_sequence<Session: Owned, Reply: Owned>(
 
   steps = walk(bench.protocol, plan.seed, index, plan.length)
   bench.crashes.begin(plan.seed, index)
+  bench.allow_runs(plan.shrink_runs)
   crash = bench.run(steps, :planned, check, name_bug) else return Fuzzed { bug: none, findings: [] }
 
   // The log has no findings if this crash is a repeat. Otherwise it grows as shrinking meets new
@@ -193,7 +196,8 @@ fn fuzz_sequence<Session: Owned, Reply: Owned>(
   var findings = List<Finding>()
   while findings.size < bench.crashes.findings.size {
     var finding = bench.crashes.findings[findings.size]
-    if not bench.crashes.possible_flukes.has(finding.bug) {
+    is_own = findings.is_empty()
+    if is_own or (bench.runs_left > 0 and not bench.crashes.possible_flukes.has(finding.bug)) {
       shrink_finding(edit bench, edit finding, check, name_bug)
       save_again(finding, folder)
       if finding.status.settles_bug() { bench.crashes.settle(finding.bug) }
@@ -217,11 +221,17 @@ fn shrink_finding<Session: Owned, Reply: Owned>(
   }
 
   crash = NamedCrash { at: steps.size - 1, detail: finding.original_detail, bug: finding.bug }
-  if shrink(edit bench, steps, crash, check, name_bug) is some(best) {
-    finding.status = :shrunk
+  shrinking = shrink(edit bench, steps, crash, check, name_bug)
+  if shrinking.best is some(best) {
     finding.messages = messages_of(best.steps)
     finding.detail = best.detail
+  }
+
+  finding.status = if shrinking.is_out_of_runs {
+    :out_of_runs
+  } else if shrinking.best is none {
+    :not_reproduced
   } else {
-    finding.status = :not_reproduced
+    :shrunk
   }
 }

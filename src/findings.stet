@@ -12,16 +12,17 @@ pub type Status =
   | unfinished  // The fuzzer stopped before it had finished shrinking. Only a file can say this.
   // A run that was shrinking another crash met a new bug, which hasn't been shrunk.
   | met_while_shrinking
+  | out_of_runs  // Shrinking needed more runs than the plan allows.
 
 // The bug has had its turn at being shrunk.
-pub fn Status.settles_bug(self) -> Bool { self is :shrunk }
+pub fn Status.settles_bug(self) -> Bool { self is (:shrunk | :out_of_runs) }
 
 pub data Finding {
   seed: Int,
   index: Size,  // Which of the seed's sequences crashed, or was being shrunk.
   status: Status,
   bug: Text = "",  // It's empty in a file that was saved before bugs had names.
-  // The smallest sequence known to crash. Unless it's shrunk, that's the original.
+  // The smallest sequence known to crash. Until a rerun confirms one, that's the original.
   messages: List<Message>,
   detail: Text,
   original: List<Message>,  // What was sent, up to the message that first crashed the target.

@@ -15,13 +15,17 @@ pub data Model {
   runs: List<List<Message>> = [],
   findings: List<Finding> = [],
   bugs: List<FoundBug> = [],
+  last_planned_run: Size = 0,
   first_met_in_reruns: List<Text> = [],
 }
 
 pub fn Model.fuzz(edit self, index: Size, messages: [Message]) {
+  @last_planned_run = @runs.size
   crash = @send(messages) else return
   var at = @findings.size
-  is_repeat = @findings.any(each => each.bug == before_at(crash.detail) and each.status == :shrunk)
+  is_repeat = @findings.any(
+    each => each.bug == before_at(crash.detail) and each.status is (:shrunk | :out_of_runs)
+  )
   if not is_repeat { @add_finding(index, :unfinished, crash) }
   for edit bug in @bugs {
     if bug.name == before_at(crash.detail) { bug.sequences.push(index) }
@@ -31,9 +35,13 @@ pub fn Model.fuzz(edit self, index: Size, messages: [Message]) {
   @shrink(at)
   while at + 1 < @findings.size {
     at += 1
-    if not @first_met_in_reruns.has(@findings[at].bug) { @shrink(at) }
+    if @has_runs_left() and not @first_met_in_reruns.has(@findings[at].bug) { @shrink(at) }
   }
 }
+
+fn Model.has_runs_left(self) -> Bool { @runs[@last_planned_run + 1..].size < @plan.shrink_runs }
+
+type NoRunLeft {}
 
 fn Model.send(edit self, messages: [Message]) -> Crash? {
   crash = @script.get(@runs.size) else none
@@ -68,6 +76,7 @@ fn Model.add_finding(edit self, index: Size, status: Status, crash: Crash) {
 
 // In these, `at` is the position of the finding in hand.
 fn Model.send_for(edit self, at: Size, messages: [Message], is_rerun: Bool) -> Crash? {
+  if not @has_runs_left() { fail NoRunLeft {} }
   crash = try @send(messages)
   if @findings.all(each => each.bug != before_at(crash.detail)) {
     @add_finding(@findings[at].index, :met_while_shrinking, crash)
@@ -98,22 +107,22 @@ fn Model.attempt(edit self, at: Size, candidate: [Message]) -> Bool {
 }
 
 fn Model.shrink(edit self, at: Size) {
-  finding = copy @findings[at]
-  if not @confirm(at, finding.original, finding.original_detail) {
-    @findings[at].status = :not_reproduced
-    return
+  status = @search(at) catch NoRunLeft(_) { Status.out_of_runs }
+  @findings[at].status = status
+  if status == :not_reproduced { return }
+  for edit bug in @bugs {
+    if bug.name == @findings[at].bug { bug.file = @findings[at].file }
   }
+}
 
+fn Model.search(edit self, at: Size) -> Status {
+  finding = copy @findings[at]
+  if not @confirm(at, finding.original, finding.original_detail) { return :not_reproduced }
   loop {
     before = bulk(@findings[at].messages)
     @drop_chunks(at)
     for position in 0..@findings[at].messages.size { @lower(at, position) }
-    if bulk(@findings[at].messages) >= before { break }
-  }
-
-  @findings[at].status = :shrunk
-  for edit bug in @bugs {
-    if bug.name == finding.bug { bug.file = finding.file }
+    if bulk(@findings[at].messages) >= before { return :shrunk }
   }
 }
 

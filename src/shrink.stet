@@ -1,6 +1,6 @@
 // Shrinks a sequence that crashes the target, by dropping and simplifying its messages.
 
-import ./bench { Bench, Reproduced, fails_to_confirm, was_given, was_rerun }
+import ./bench { Bench, OutOfRuns, Reproduced, fails_to_confirm, was_given, was_rerun }
 import ./candidates { has_field, with_value, without }
 import ./crash_log { NamedCrash, has_logged, has_saved_each_crash }
 import ./findings { save_new }
@@ -17,15 +17,17 @@ spec fn is_kept_or_confirmed(earlier: Reproduced, best: Reproduced) -> Bool {
       or (was_rerun(best) and was_given(best.steps, best.detail, best.bug)))
 }
 
-// Returns the smallest sequence that it finds for the crash's bug, or none if no rerun confirms the
-// original's crash.
+// `best` is the smallest sequence that a rerun confirmed, if any did, even the original.
+pub data Shrinking { best: Reproduced?, is_out_of_runs: Bool = false }
+
+// Looks for a smaller sequence with the crash's bug, for as long as the bench has runs left.
 pub fn shrink<Session: Owned, Reply: Owned>(
   edit bench: Bench<Session, Reply>,
   original: [Step],
   crash: NamedCrash,
   check: fn(Step, Reply) -> Verdict,
   name_bug: fn(Text) -> Text,
-) -> Reproduced? {
+) -> Shrinking {
   proved require is_legal(bench.protocol, original) and crash.at < original.size
   claim if succeeds {
     deliver never failed and has_logged(old bench.crashes, bench.crashes)
@@ -33,7 +35,7 @@ pub fn shrink<Session: Owned, Reply: Owned>(
 
   claim before deliver(protocol: followed) { (old bench).may_send(followed) }
   claim save_new failed _ or has_saved_each_crash(old bench.crashes.bugs)
-  claim if succeeds and result is some(best) {
+  claim if succeeds and result.best is some(best) {
     is_legal(bench.protocol, best.steps)
       and best.steps.size <= crash.at + 1
       and best.bug == crash.bug
@@ -42,22 +44,31 @@ pub fn shrink<Session: Owned, Reply: Owned>(
         or (identical(best.steps[..], original[..crash.at + 1]) and best.detail == crash.detail))
   }
 
-  claim if succeeds and result is none {
+  claim if succeeds and result.best is none and not result.is_out_of_runs {
     any deliver(steps: sent) returned run {
       identical(sent, original[..crash.at + 1]) and fails_to_confirm(run, crash.bug)
     }
   }
 
-  var best = try bench.reproduce(original, crash, check, name_bug)
+  confirmed = bench.reproduce(original, crash, check, name_bug) catch OutOfRuns(_) {
+    return Shrinking { best: none, is_out_of_runs: true }
+  }
+
+  var best = confirmed else return Shrinking { best: none }
   loop {
     invariant is_legal(bench.protocol, best.steps) and best.steps.size <= crash.at + 1
     invariant deliver never failed and has_logged(old bench.crashes, bench.crashes)
 
     before = bulk(best.steps)
-    drop_chunks(edit bench, edit best, check, name_bug)
-    drop_loops(edit bench, edit best, check, name_bug)
-    simplify_fields(edit bench, edit best, check, name_bug)
-    if bulk(best.steps) >= before { return best }
+    {
+      drop_chunks(edit bench, edit best, check, name_bug)
+      drop_loops(edit bench, edit best, check, name_bug)
+      simplify_fields(edit bench, edit best, check, name_bug)
+    } catch OutOfRuns(_) {
+      return Shrinking { best, is_out_of_runs: true }
+    }
+
+    if bulk(best.steps) >= before { return Shrinking { best } }
   }
 }
 
@@ -78,7 +89,7 @@ fn adopt<Session: Owned, Reply: Owned>(
   name_bug: fn(Text) -> Text,
 ) -> Bool {
   proved require is_legal(bench.protocol, candidate)
-  claim if succeeds {
+  claim if succeeds or fails OutOfRuns(_) {
     deliver never failed
       and is_kept_or_confirmed(old best, best)
       and has_logged(old bench.crashes, bench.crashes)
@@ -96,6 +107,7 @@ fn adopt<Session: Owned, Reply: Owned>(
   }
 
   if candidate.is_empty() { return false }
+  bench.spend_run()
   crash = bench.run(candidate, :candidate, check, name_bug) else return false
   if crash.bug != best.bug { return false }
   best = bench.reproduce(candidate, crash, check, name_bug) else return false
@@ -110,7 +122,7 @@ fn drop_chunks<Session: Owned, Reply: Owned>(
   name_bug: fn(Text) -> Text,
 ) {
   proved require is_legal(bench.protocol, best.steps)
-  claim if succeeds {
+  claim if succeeds or fails OutOfRuns(_) {
     deliver never failed
       and is_kept_or_confirmed(old best, best)
       and has_logged(old bench.crashes, bench.crashes)
@@ -146,7 +158,7 @@ fn drop_loops<Session: Owned, Reply: Owned>(
   name_bug: fn(Text) -> Text,
 ) {
   proved require is_legal(bench.protocol, best.steps)
-  claim if succeeds {
+  claim if succeeds or fails OutOfRuns(_) {
     deliver never failed
       and is_kept_or_confirmed(old best, best)
       and has_logged(old bench.crashes, bench.crashes)
@@ -183,7 +195,7 @@ fn simplify_fields<Session: Owned, Reply: Owned>(
   name_bug: fn(Text) -> Text,
 ) {
   proved require is_legal(bench.protocol, best.steps)
-  claim if succeeds {
+  claim if succeeds or fails OutOfRuns(_) {
     deliver never failed
       and is_kept_or_confirmed(old best, best)
       and has_logged(old bench.crashes, bench.crashes)
@@ -222,7 +234,7 @@ fn simplify_field<Session: Owned, Reply: Owned>(
 ) {
   proved require is_legal(bench.protocol, best.steps) and at < best.steps.size
   proved require has_field(bench.protocol, best.steps[at].message.kind, field)
-  claim if succeeds {
+  claim if succeeds or fails OutOfRuns(_) {
     deliver never failed
       and is_kept_or_confirmed(old best, best)
       and has_logged(old bench.crashes, bench.crashes)

@@ -16,10 +16,12 @@ fn shrunk(protocol: Protocol, messages: [Message]) -> Text? {
     transport = fake_transport()
     folder = grants.fake_folder()
     var bench = Bench.new(protocol, transport, folder)
+    bench.allow_runs(Size.largest())
     steps = trace_path(protocol, messages)
     crash = bench.run(steps, :planned, (_, _) => :accept, detail => detail)
       else panic("the sequence doesn't crash")
-    best = shrink(edit bench, steps, crash, (_, _) => :accept, detail => detail) else return none
+    best =
+      shrink(edit bench, steps, crash, (_, _) => :accept, detail => detail).best else return none
     outline(best.steps.map(step => step.message))
   })
 }
@@ -140,12 +142,13 @@ test "two fields that must stay close don't keep it going forever" {
 
     folder = grants.fake_folder()
     var bench = Bench.new(protocol, transport, folder)
+    bench.allow_runs(Size.largest())
     expect shrink(
       edit bench,
       steps,
       NamedCrash { at: 0, detail: "in the window", bug: "in the window" },
       (_, _) => :accept,
       detail => detail,
-    ) is not none
+    ).best is not none
   })
 }

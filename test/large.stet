@@ -70,7 +70,8 @@ fn main() {
   expect_to_stop_at_a_cancel(protocol)
 
   // A crash that needs hundreds of messages.
-  expect_shrunk_to(200, fuzz(protocol, Plan { seed: 1, sequences: 1, length: 100_000 }, 200))
+  long_plan = Plan { seed: 1, sequences: 1, length: 100_000, shrink_runs: Size.largest() }
+  expect_shrunk_to(200, fuzz(protocol, long_plan, 200))
   io.remove_tree("tmp/large")
 
   // A detail with an address in it, so that each crash and both of its reruns get a file.
