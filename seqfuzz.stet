@@ -92,9 +92,10 @@ pub fn Fuzzer.run(
   claim before findings.save_new(finding) { campaign.is_truthful(finding) }
   claim before findings.save_again(finding) { campaign.is_truthful(finding) }
 
-  // No sequence is skipped and no finding is dropped. `fuzz_sequence` has the claims that each
-  // crash gets a finding, which is saved.
+  // No sequence is skipped, no finding is dropped, and each crash is listed under its bug.
+  // `fuzz_sequence` has the claims that each finding is saved, and that the plan's limit is kept.
   claim if succeeds { campaign.is_complete(plan, result.findings) }
+  claim if succeeds { campaign.accounts_for_each_crash(result) }
   claim never uses transport.deliver except [campaign.fuzz_sequence]
 
   // Nothing removes or overwrites a saved crash. The application's own code may use files of its

@@ -2,7 +2,7 @@
 
 import grants
 import ./crash_log {
-  CrashLog, NamedCrash, Purpose, bug_of, has_logged, has_saved_each_crash, is_named,
+  CrashLog, NamedCrash, Purpose, bug_of, has_logged, has_saved_each_crash, is_named, is_real,
 }
 import ./findings { save_new }
 import ./paths { Message, Step, is_legal, messages_of }
@@ -72,6 +72,11 @@ pub spec fn Bench.may_send(self, followed: Protocol) -> Bool {
   identical(followed, @protocol) and has_saved_each_crash(@crashes.bugs)
 }
 
+// Each run has been paid for, from what this bench had left.
+pub spec fn Bench.has_counted_runs(self, earlier: Bench<Session, Reply>) -> Bool {
+  deliver.calls.size <= earlier.runs_left and deliver.calls.size + @runs_left == earlier.runs_left
+}
+
 pub fn Bench.new(
   protocol: Protocol,
   transport: Transport<Session, Reply>,
@@ -128,6 +133,7 @@ pub fn Bench.reproduce(
   crash: NamedCrash,
   check: fn(Step, Reply) -> Verdict,
   name_bug: fn(Text) -> Text,
+  is_last_try: Bool = false,
 ) -> Reproduced? {
   proved require is_legal(@protocol, steps) and crash.at < steps.size
   claim if succeeds and result is some(found) {
@@ -152,19 +158,24 @@ pub fn Bench.reproduce(
     deliver never failed and has_logged(old @crashes, @crashes)
   }
 
+  claim identical(@protocol, old @protocol)
+  claim @has_counted_runs(old self)
+  claim before save_new(finding) { finding.status == :met_while_shrinking and is_real(finding) }
   claim before deliver(protocol: followed) { (old self).may_send(followed) }
   claim save_new failed _ or has_saved_each_crash(old @crashes.bugs)
 
   sent = steps[..crash.at + 1]
-  for _ in 0..2 {
-    @spend_run()
-    again = try @run(sent, :rerun, check, name_bug)
-    if again.bug != crash.bug { continue }
+  @spend_run()
+  again = try @run(sent, :rerun, check, name_bug)
+  if again.bug != crash.bug {
+    if is_last_try { return none }
 
-    // A slow death may be noticed sooner, but then its detail isn't that of these messages.
-    detail = if again.at == crash.at { again.detail } else { crash.detail }
-    return Reproduced { steps: sent, bug: crash.bug, detail }
+    // A loop would do as well, but callers' proofs would look inside it and lose their way.
+    // allow(may-not-terminate): the second try is the last.
+    return @reproduce(steps, crash, check, name_bug, is_last_try: true)
   }
 
-  none
+  // A slow death may be noticed sooner, but then its detail isn't that of these messages.
+  detail = if again.at == crash.at { again.detail } else { crash.detail }
+  Reproduced { steps: copy sent, bug: crash.bug, detail }
 }

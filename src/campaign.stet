@@ -1,11 +1,11 @@
 // Sends a seed's sequences, and shrinks and saves each one that crashes the target.
 
 import grants
-import ./bench { BadReply, Bench, fails_to_confirm, has_crashed, was_rerun }
-import ./bug_list { FoundBug, list_bugs }
+import ./bench { BadReply, Bench, OutOfRuns, Reproduced, fails_to_confirm, has_crashed, was_rerun }
+import ./bug_list { FoundBug, are_distinct, list_bugs }
 import ./crash_log {
-  NamedCrash, bug_of, crashed_at_end_of, has_lost_no_crash, has_saved_each_crash, is_named,
-  is_saved, is_whole,
+  CrashLog, NamedCrash, bug_of, crashed_at_end_of, has_lost_no_crash, has_saved_each_crash,
+  is_named, has_logged, is_saved, is_whole, was_logged,
 }
 import ./findings { Finding, save_again, save_new }
 import ./paths { Message, Step, carries, messages_of, trace_path }
@@ -34,13 +34,23 @@ pub spec fn is_truthful(finding: Finding) -> Bool {
     and crashed_at_end_of(finding.messages, finding.detail)
     and is_named(finding.original_detail, finding.bug)
     and is_named(finding.detail, finding.bug)
-    and finding.messages.size <= finding.original.size
-    and match finding.status {
-      :shrunk => crashed_when_rerun(finding.messages, finding.bug)
-      :not_reproduced => is_whole(finding) and was_not_confirmed(finding.original, finding.bug)
-      :out_of_runs => is_whole(finding) or crashed_when_rerun(finding.messages, finding.bug)
-      :unfinished | :met_while_shrinking => is_whole(finding)
-    }
+    and has_true_status(finding)
+}
+
+spec fn is_truthful_beyond_original(finding: Finding) -> Bool {
+  (is_whole(finding)
+      or (crashed_at_end_of(finding.messages, finding.detail)
+        and is_named(finding.detail, finding.bug)))
+    and has_true_status(finding)
+}
+
+spec fn has_true_status(finding: Finding) -> Bool {
+  finding.messages.size <= finding.original.size and match finding.status {
+    :shrunk => crashed_when_rerun(finding.messages, finding.bug)
+    :not_reproduced => is_whole(finding) and was_not_confirmed(finding.original, finding.bug)
+    :out_of_runs => is_whole(finding) or crashed_when_rerun(finding.messages, finding.bug)
+    :unfinished | :met_while_shrinking => is_whole(finding)
+  }
 }
 
 spec fn crashed_when_rerun(messages: [Message], bug: Text) -> Bool {
@@ -68,10 +78,62 @@ pub spec fn is_complete(plan: Plan, findings: [Finding]) -> Bool {
     }
 }
 
+// Each of the plan's sequences that crashed is listed under its bug and no other, and the rest are
+// under none. It has a finding with that bug, unless another finding has settled the bug.
+pub spec fn accounts_for_each_crash(report: Report) -> Bool {
+  are_distinct(report.bugs) and every fuzz_sequence(index: index) returned answer {
+    (every bug in report.bugs { bug.sequences.has(index) == (answer.bug == bug.name) })
+      and if answer.bug is some(name) {
+        (any bug in report.bugs { bug.name == name })
+          and (has_finding(report.findings, index, name) or is_settled(report.findings, name))
+      }
+  }
+}
+
+spec fn has_finding(findings: [Finding], index: Size, bug: Text) -> Bool {
+  any finding in findings { finding.index == index and finding.bug == bug }
+}
+
+spec fn is_settled(findings: [Finding], bug: Text) -> Bool {
+  any finding in findings {
+    finding.bug == bug and finding.status is (:shrunk | :out_of_runs)
+  }
+}
+
 // The finding's shrinking has ended, and its file has been replaced with it.
 spec fn is_finished(finding: Finding) -> Bool {
   finding.status is not (:unfinished | :met_while_shrinking)
     and any save_again(saved) returned _ { identical(saved, finding) }
+}
+
+// It's saved as it stands: finished, or else as it was met.
+spec fn is_in_its_file(finding: Finding) -> Bool {
+  if finding.status is :met_while_shrinking {
+    any save_new(saved) returned _ { identical(saved, finding) }
+  } else {
+    finding.status is not :unfinished and save_again(finding) returned _
+  }
+}
+
+// It's the sequence's own crash, or a real one that has been saved since. What it says of its
+// shrinking is true.
+spec fn is_own_or_met(finding: Finding, own: Finding) -> Bool {
+  is_truthful_beyond_original(finding)
+    and (is_same_crash(own, finding)
+      or any save_new(saved) returned _ { is_same_crash(saved, finding) and was_logged(saved) })
+}
+
+// No crash has been missed, and the log has only come to know a bug that's been saved, and to call
+// one settled that one of these findings settles.
+spec fn has_kept_track(earlier: CrashLog, now: CrashLog, findings: [Finding]) -> Bool {
+  has_saved_each_crash(earlier.bugs)
+    and (every bug in now.bugs { earlier.bugs.has(bug) or is_saved(bug) })
+    and every bug in now.settled { earlier.settled.has(bug) or is_settled(findings, bug) }
+}
+
+// They only differ in how far shrinking has got.
+spec fn is_same_crash(a: Finding, b: Finding) -> Bool {
+  identical(a, Finding { ..b, status: a.status, messages: a.messages, detail: a.detail })
 }
 
 // The only run so far has crashed the target with one of these bugs.
@@ -91,7 +153,7 @@ pub fn run_plan<Session: Owned, Reply: Owned>(
   check: fn(Step, Reply) -> Verdict,
   name_bug: fn(Text) -> Text,
 ) -> Report {
-  proved require bench.crashes.bugs.is_empty()
+  proved require bench.crashes.bugs.is_empty() and bench.crashes.settled.is_empty()
   claim if succeeds { deliver never failed }
   claim before save_new(finding) { is_truthful(finding) }
   claim before save_again(finding) { is_truthful(finding) }
@@ -100,6 +162,7 @@ pub fn run_plan<Session: Owned, Reply: Owned>(
   }
 
   claim if succeeds { is_complete(plan, result.findings) }
+  claim if succeeds { accounts_for_each_crash(result) }
   claim before deliver(protocol: followed) {
     identical(followed, old bench.protocol) and has_lost_no_crash()
   }
@@ -111,6 +174,15 @@ pub fn run_plan<Session: Owned, Reply: Owned>(
   for index in 0..plan.sequences {
     invariant has_lost_no_crash()
     invariant every bug in bench.crashes.bugs { is_saved(bug) }
+    invariant every bug in bench.crashes.settled { is_settled(findings, bug) }
+    invariant every earlier, _ in crashes { earlier < index }
+    invariant every fuzz_sequence(index: earlier) returned answer {
+      earlier < index
+        and crashes.get(earlier) == answer.bug
+        and if answer.bug is some(name) {
+          has_finding(findings, earlier, name) or is_settled(findings, name)
+        }
+    }
 
     fuzzed = fuzz_sequence(edit bench, plan, index, folder, check, name_bug)
     if fuzzed.bug is some(bug) { crashes[index] = bug }
@@ -143,17 +215,28 @@ fn fuzz_sequence<Session: Owned, Reply: Owned>(
   spec planned = walk(old bench.protocol, plan.seed, index, plan.length)
   claim before deliver(steps: sent) { deliver called or identical(sent, planned) }
   claim if succeeds {
-    deliver called
-      and (result.bug is not none) == has_seen_crash()
-      and result.findings.is_empty() == (result.bug is none or is_repeat(old bench.crashes.settled))
+    deliver called and (result.bug is not none) == has_seen_crash()
+  }
+
+  claim if succeeds {
+    if result.bug is some(bug) {
+      has_crashed(planned, bug)
+        and (not result.findings.is_empty() or (old bench.crashes.settled).has(bug))
+    } else {
+      result.findings.is_empty()
+    }
   }
 
   claim if succeeds and result.findings.first() is some(finding) {
     finding.seed == plan.seed
       and finding.index == index
+      and finding.bug == result.bug
       and finding.original.size <= planned.size
       and carries(planned[..finding.original.size], finding.original)
   }
+
+  // All the runs after that first one are for shrinking.
+  claim deliver.calls.size <= 1 + plan.shrink_runs
 
   // Nothing more is sent until that crash has been saved, and the finished finding is saved too.
   claim before deliver { not has_seen_crash() or save_new returned _ }
@@ -164,26 +247,16 @@ fn fuzz_sequence<Session: Owned, Reply: Owned>(
   claim before deliver(protocol: followed) { (old bench).may_send(followed) }
   claim save_new failed _ or has_saved_each_crash(old bench.crashes.bugs)
   claim if succeeds {
-    has_saved_each_crash(old bench.crashes.bugs)
-      and every bug in bench.crashes.bugs { (old bench.crashes.bugs).has(bug) or is_saved(bug) }
+    has_kept_track(old bench.crashes, bench.crashes, result.findings)
   }
 
   claim if succeeds {
-    every at in 1..result.findings.size {
-      is_finished(result.findings[at])
-        or (result.findings[at].status is :met_while_shrinking
-          and any save_new(saved) returned _ { identical(saved, result.findings[at]) })
-    }
+    every finding in result.findings { is_in_its_file(finding) }
   }
 
   // It only replaces a file that it made for the same finding, and keeps the bug and the original.
   claim before save_again(finding) {
-    any save_new(saved) returned _ {
-      saved.file == finding.file
-        and saved.bug == finding.bug
-        and identical(saved.original, finding.original)
-        and saved.original_detail == finding.original_detail
-    }
+    any save_new(saved) returned _ { is_same_crash(saved, finding) }
   }
 
   steps = walk(bench.protocol, plan.seed, index, plan.length)
@@ -191,22 +264,78 @@ fn fuzz_sequence<Session: Owned, Reply: Owned>(
   bench.allow_runs(plan.shrink_runs)
   crash = bench.run(steps, :planned, check, name_bug) else return Fuzzed { bug: none, findings: [] }
 
-  // The log has no findings if this crash is a repeat. Otherwise it grows as shrinking meets new
-  // bugs.
+  // The log gives a repeat no finding.
+  if bench.crashes.findings.is_empty() { return Fuzzed { bug: crash.bug, findings: [] } }
+
+  spec own = bench.crashes.findings[0]
+  prove has_crashed(planned, crash.bug)
+  prove was_logged(own)
+  prove deliver.calls.size == 1 and bench.runs_left == plan.shrink_runs
+  prove carries(planned[..own.original.size], own.original)
+  Fuzzed { bug: crash.bug, findings: shrink_findings(edit bench, folder, check, name_bug) }
+}
+
+// Shrinks the sequence's own finding, which is the only one in the log so far, and then those of
+// the bugs that it meets. It saves each as it ends, and returns them all.
+fn shrink_findings<Session: Owned, Reply: Owned>(
+  edit bench: Bench<Session, Reply>,
+  folder: grants.Writable,
+  check: fn(Step, Reply) -> Verdict,
+  name_bug: fn(Text) -> Text,
+) -> List<Finding> {
+  proved require bench.crashes.findings.size == 1
+  spec earlier = old bench.crashes
+  spec own = earlier.findings[0]
+  claim before deliver(protocol: followed) { (old bench).may_send(followed) }
+  claim before save_new(finding) { is_truthful(finding) }
+  claim deliver.calls.size <= old bench.runs_left
+  claim before save_again(finding) { is_own_or_met(finding, own) }
+  claim save_new failed _ or has_saved_each_crash(earlier.bugs)
+  claim if succeeds {
+    deliver never failed and has_kept_track(earlier, bench.crashes, result)
+  }
+
+  claim if succeeds {
+    not result.is_empty() and is_same_crash(own, result[0]) and is_finished(result[0])
+  }
+
+  claim if succeeds {
+    every finding in result { is_own_or_met(finding, own) }
+  }
+
+  claim if succeeds {
+    every finding in result { is_in_its_file(finding) }
+  }
+
   var findings = List<Finding>()
   while findings.size < bench.crashes.findings.size {
+    invariant deliver never failed and bench.has_counted_runs(old bench)
+    invariant has_kept_track(earlier, bench.crashes, findings)
+    invariant not bench.crashes.findings.is_empty() and identical(bench.crashes.findings[0], own)
+    invariant every at, logged in bench.crashes.findings {
+      at == 0 or (logged.status == :met_while_shrinking and was_logged(logged))
+    }
+
+    invariant every finding in findings { is_own_or_met(finding, own) }
+    invariant every finding in findings { is_in_its_file(finding) }
+    invariant findings.is_empty() or (is_same_crash(own, findings[0]) and is_finished(findings[0]))
+
     var finding = bench.crashes.findings[findings.size]
     is_own = findings.is_empty()
+    prove if is_own { identical(finding, own) } else { was_logged(finding) }
     if is_own or (bench.runs_left > 0 and not bench.crashes.possible_flukes.has(finding.bug)) {
       shrink_finding(edit bench, edit finding, check, name_bug)
+      prove is_own_or_met(finding, own)
       save_again(finding, folder)
       if finding.status.settles_bug() { bench.crashes.settle(finding.bug) }
     }
 
+    prove is_own_or_met(finding, own) and is_in_its_file(finding)
     findings.push(finding)
   }
 
-  Fuzzed { bug: crash.bug, findings }
+  prove every finding in findings { is_in_its_file(finding) }
+  findings
 }
 
 // Shrinks a finding that has only its original so far, and gives it the status that it ends with.
@@ -216,20 +345,38 @@ fn shrink_finding<Session: Owned, Reply: Owned>(
   check: fn(Step, Reply) -> Verdict,
   name_bug: fn(Text) -> Text,
 ) {
+  proved require is_whole(finding)
+  claim is_same_crash(finding, old finding)
+  claim if succeeds {
+    deliver never failed
+      and has_logged(old bench.crashes, bench.crashes)
+      and finding.status is not (:unfinished | :met_while_shrinking)
+      and is_truthful_beyond_original(finding)
+  }
+
+  claim bench.has_counted_runs(old bench)
+  claim before deliver(protocol: followed) { (old bench).may_send(followed) }
+  claim save_new failed _ or has_saved_each_crash(old bench.crashes.bugs)
+  claim before save_new(finding: met) { is_truthful(met) }
+
   steps = trace_path(bench.protocol, finding.original) catch _ {
     panic("only a legal path is ever sent")
   }
 
   crash = NamedCrash { at: steps.size - 1, detail: finding.original_detail, bug: finding.bug }
-  shrinking = shrink(edit bench, steps, crash, check, name_bug)
-  if shrinking.best is some(best) {
-    finding.messages = messages_of(best.steps)
-    finding.detail = best.detail
+  var best: Reproduced? = none, is_out_of_runs = false
+  shrink(edit bench, edit best, steps, crash, check, name_bug) catch OutOfRuns(_) {
+    is_out_of_runs = true
   }
 
-  finding.status = if shrinking.is_out_of_runs {
+  if best is some(found) {
+    finding.messages = messages_of(found.steps)
+    finding.detail = found.detail
+  }
+
+  finding.status = if is_out_of_runs {
     :out_of_runs
-  } else if shrinking.best is none {
+  } else if best is none {
     :not_reproduced
   } else {
     :shrunk

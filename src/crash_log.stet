@@ -27,6 +27,7 @@ pub type CrashLog {
   // thousands, so the search for a free one goes on from here.
   last_number: Size = 0,
 }
+  claim every finding in @findings { is_whole(finding) }
 
 // A run sent these messages, and the target crashed at the last of them.
 pub spec fn crashed_at_end_of(messages: [Message], detail: Text) -> Bool {
@@ -70,12 +71,15 @@ spec fn has_crashed_with(detail: Text) -> Bool {
   any deliver returned run { run.crash is some(crash) and crash.detail == detail }
 }
 
-// The finding is a crash that really happened, and it has been saved whole.
-pub spec fn was_logged(finding: Finding) -> Bool {
+// The finding is a crash that really happened, and has just its original.
+pub spec fn is_real(finding: Finding) -> Bool {
   is_whole(finding)
     and crashed_at_end_of(finding.original, finding.original_detail)
     and is_named(finding.original_detail, finding.bug)
-    and any save_new(saved) returned _ { identical(saved, finding) }
+}
+
+pub spec fn was_logged(finding: Finding) -> Bool {
+  is_real(finding) and any save_new(saved) returned _ { identical(saved, finding) }
 }
 
 // Shrinking has only added to the log, crashes that really happened and were saved, and it has

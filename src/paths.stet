@@ -53,7 +53,7 @@ pub spec fn fits(fields: [Field], values: Map<Text, Int>) -> Bool {
 }
 
 pub spec fn carries(steps: [Step], messages: [Message]) -> Bool {
-  steps.size == messages.size and every i, step in steps { step.message == messages[i] }
+  steps.size == messages.size and every i, step in steps { identical(step.message, messages[i]) }
 }
 
 pub spec fn is_path(protocol: Protocol, messages: [Message]) -> Bool {

@@ -17,58 +17,84 @@ spec fn is_kept_or_confirmed(earlier: Reproduced, best: Reproduced) -> Bool {
       or (was_rerun(best) and was_given(best.steps, best.detail, best.bug)))
 }
 
-// `best` is the smallest sequence that a rerun confirmed, if any did, even the original.
-pub data Shrinking { best: Reproduced?, is_out_of_runs: Bool = false }
+// What holds between any two runs of shrinking, however far it has got.
+spec fn is_on_track<Session: Owned, Reply: Owned>(
+  old_bench: Bench<Session, Reply>,
+  bench: Bench<Session, Reply>,
+  old_best: Reproduced,
+  best: Reproduced,
+) -> Bool {
+  deliver never failed
+    and bench.has_counted_runs(old_bench)
+    and is_kept_or_confirmed(old_best, best)
+    and has_logged(old_bench.crashes, bench.crashes)
+}
 
-// Looks for a smaller sequence with the crash's bug, for as long as the bench has runs left.
+// Looks for a smaller sequence with the crash's bug, and fails with `OutOfRuns` if that takes more
+// runs than the bench has left. Either way, `best` is the smallest that a rerun has confirmed. It
+// stays none if not even the original was.
 pub fn shrink<Session: Owned, Reply: Owned>(
   edit bench: Bench<Session, Reply>,
+  edit best: Reproduced?,
   original: [Step],
   crash: NamedCrash,
   check: fn(Step, Reply) -> Verdict,
   name_bug: fn(Text) -> Text,
-) -> Shrinking {
-  proved require is_legal(bench.protocol, original) and crash.at < original.size
-  claim if succeeds {
+) {
+  proved require best is none and is_legal(bench.protocol, original) and crash.at < original.size
+  claim if succeeds or fails OutOfRuns(_) {
     deliver never failed and has_logged(old bench.crashes, bench.crashes)
   }
 
+  claim bench.has_counted_runs(old bench)
   claim before deliver(protocol: followed) { (old bench).may_send(followed) }
   claim save_new failed _ or has_saved_each_crash(old bench.crashes.bugs)
-  claim if succeeds and result.best is some(best) {
-    is_legal(bench.protocol, best.steps)
-      and best.steps.size <= crash.at + 1
-      and best.bug == crash.bug
-      and was_rerun(best)
-      and (was_given(best.steps, best.detail, best.bug)
-        or (identical(best.steps[..], original[..crash.at + 1]) and best.detail == crash.detail))
+  claim if (succeeds or fails OutOfRuns(_)) and best is some(found) {
+    is_legal(bench.protocol, found.steps)
+      and found.steps.size <= crash.at + 1
+      and found.bug == crash.bug
+      and was_rerun(found)
+      and (was_given(found.steps, found.detail, found.bug)
+        or (identical(found.steps[..], original[..crash.at + 1]) and found.detail == crash.detail))
   }
 
-  claim if succeeds and result.best is none and not result.is_out_of_runs {
+  claim if succeeds and best is none {
     any deliver(steps: sent) returned run {
       identical(sent, original[..crash.at + 1]) and fails_to_confirm(run, crash.bug)
     }
   }
 
-  confirmed = bench.reproduce(original, crash, check, name_bug) catch OutOfRuns(_) {
-    return Shrinking { best: none, is_out_of_runs: true }
-  }
+  best = bench.reproduce(original, crash, check, name_bug)
+  prove has_logged(old bench.crashes, bench.crashes)
+  if edit best is some(found) { run_rounds(edit bench, edit found, check, name_bug) }
+}
 
-  var best = confirmed else return Shrinking { best: none }
+// Tries each way of shrinking in turn, until a whole round gains nothing.
+fn run_rounds<Session: Owned, Reply: Owned>(
+  edit bench: Bench<Session, Reply>,
+  edit best: Reproduced,
+  check: fn(Step, Reply) -> Verdict,
+  name_bug: fn(Text) -> Text,
+) {
+  proved require is_legal(bench.protocol, best.steps)
+  claim if succeeds or fails OutOfRuns(_) { is_on_track(old bench, bench, old best, best) }
+  claim bench.has_counted_runs(old bench)
+  claim before deliver(protocol: followed) { (old bench).may_send(followed) }
+  claim save_new failed _ or has_saved_each_crash(old bench.crashes.bugs)
+
+  claim is_legal(bench.protocol, best.steps) and best.steps.size <= old best.steps.size
+
   loop {
-    invariant is_legal(bench.protocol, best.steps) and best.steps.size <= crash.at + 1
-    invariant deliver never failed and has_logged(old bench.crashes, bench.crashes)
+    invariant is_legal(bench.protocol, best.steps) and best.steps.size <= old best.steps.size
+    invariant is_on_track(old bench, bench, old best, best)
 
     before = bulk(best.steps)
-    {
-      drop_chunks(edit bench, edit best, check, name_bug)
-      drop_loops(edit bench, edit best, check, name_bug)
-      simplify_fields(edit bench, edit best, check, name_bug)
-    } catch OutOfRuns(_) {
-      return Shrinking { best, is_out_of_runs: true }
-    }
-
-    if bulk(best.steps) >= before { return Shrinking { best } }
+    drop_chunks(edit bench, edit best, check, name_bug)
+    prove has_logged(old bench.crashes, bench.crashes)
+    drop_loops(edit bench, edit best, check, name_bug)
+    prove has_logged(old bench.crashes, bench.crashes)
+    simplify_fields(edit bench, edit best, check, name_bug)
+    if bulk(best.steps) >= before { return }
   }
 }
 
@@ -89,12 +115,8 @@ fn adopt<Session: Owned, Reply: Owned>(
   name_bug: fn(Text) -> Text,
 ) -> Bool {
   proved require is_legal(bench.protocol, candidate)
-  claim if succeeds or fails OutOfRuns(_) {
-    deliver never failed
-      and is_kept_or_confirmed(old best, best)
-      and has_logged(old bench.crashes, bench.crashes)
-  }
-
+  claim if succeeds or fails OutOfRuns(_) { is_on_track(old bench, bench, old best, best) }
+  claim bench.has_counted_runs(old bench)
   claim before deliver(protocol: followed) { (old bench).may_send(followed) }
   claim save_new failed _ or has_saved_each_crash(old bench.crashes.bugs)
 
@@ -110,6 +132,9 @@ fn adopt<Session: Owned, Reply: Owned>(
   bench.spend_run()
   crash = bench.run(candidate, :candidate, check, name_bug) else return false
   if crash.bug != best.bug { return false }
+
+  // The crash that's about to be rerun gave these messages their detail.
+  prove was_given(candidate[..crash.at + 1], crash.detail, crash.bug)
   best = bench.reproduce(candidate, crash, check, name_bug) else return false
   true
 }
@@ -122,12 +147,8 @@ fn drop_chunks<Session: Owned, Reply: Owned>(
   name_bug: fn(Text) -> Text,
 ) {
   proved require is_legal(bench.protocol, best.steps)
-  claim if succeeds or fails OutOfRuns(_) {
-    deliver never failed
-      and is_kept_or_confirmed(old best, best)
-      and has_logged(old bench.crashes, bench.crashes)
-  }
-
+  claim if succeeds or fails OutOfRuns(_) { is_on_track(old bench, bench, old best, best) }
+  claim bench.has_counted_runs(old bench)
   claim before deliver(protocol: followed) { (old bench).may_send(followed) }
   claim save_new failed _ or has_saved_each_crash(old bench.crashes.bugs)
 
@@ -135,11 +156,13 @@ fn drop_chunks<Session: Owned, Reply: Owned>(
 
   for power in reverse 0..best.steps.size.bit_width() {
     invariant is_legal(bench.protocol, best.steps) and best.steps.size <= old best.steps.size
+    invariant is_on_track(old bench, bench, old best, best)
 
     size = 1 << power
     var start = 0
     while start + size <= best.steps.size {
       invariant is_legal(bench.protocol, best.steps) and best.steps.size <= old best.steps.size
+      invariant is_on_track(old bench, bench, old best, best)
 
       candidate = without(bench.protocol, best.steps, start, start + size)
 
@@ -158,12 +181,8 @@ fn drop_loops<Session: Owned, Reply: Owned>(
   name_bug: fn(Text) -> Text,
 ) {
   proved require is_legal(bench.protocol, best.steps)
-  claim if succeeds or fails OutOfRuns(_) {
-    deliver never failed
-      and is_kept_or_confirmed(old best, best)
-      and has_logged(old bench.crashes, bench.crashes)
-  }
-
+  claim if succeeds or fails OutOfRuns(_) { is_on_track(old bench, bench, old best, best) }
+  claim bench.has_counted_runs(old bench)
   claim before deliver(protocol: followed) { (old bench).may_send(followed) }
   claim save_new failed _ or has_saved_each_crash(old bench.crashes.bugs)
 
@@ -172,6 +191,7 @@ fn drop_loops<Session: Owned, Reply: Owned>(
   var start = 0
   while start < best.steps.size {
     invariant is_legal(bench.protocol, best.steps) and best.steps.size <= old best.steps.size
+    invariant is_on_track(old bench, bench, old best, best)
 
     // Loops of one or two messages have been tried as chunks.
     if loop_size(best.steps[start..]) is some(size) and size > 2 {
@@ -195,12 +215,8 @@ fn simplify_fields<Session: Owned, Reply: Owned>(
   name_bug: fn(Text) -> Text,
 ) {
   proved require is_legal(bench.protocol, best.steps)
-  claim if succeeds or fails OutOfRuns(_) {
-    deliver never failed
-      and is_kept_or_confirmed(old best, best)
-      and has_logged(old bench.crashes, bench.crashes)
-  }
-
+  claim if succeeds or fails OutOfRuns(_) { is_on_track(old bench, bench, old best, best) }
+  claim bench.has_counted_runs(old bench)
   claim before deliver(protocol: followed) { (old bench).may_send(followed) }
   claim save_new failed _ or has_saved_each_crash(old bench.crashes.bugs)
 
@@ -208,6 +224,7 @@ fn simplify_fields<Session: Owned, Reply: Owned>(
 
   for at in 0..best.steps.size {
     invariant is_legal(bench.protocol, best.steps) and best.steps.size <= old best.steps.size
+    invariant is_on_track(old bench, bench, old best, best)
 
     // A simpler value may crash the target sooner, which leaves fewer messages.
     if at >= best.steps.size { return }
@@ -215,6 +232,7 @@ fn simplify_fields<Session: Owned, Reply: Owned>(
     fields = copy bench.protocol.fields_of(kind)
     for field in fields {
       invariant is_legal(bench.protocol, best.steps) and best.steps.size <= old best.steps.size
+      invariant is_on_track(old bench, bench, old best, best)
       invariant at < best.steps.size and best.steps[at].message.kind == kind
 
       simplify_field(edit bench, edit best, at, field, check, name_bug)
@@ -234,12 +252,8 @@ fn simplify_field<Session: Owned, Reply: Owned>(
 ) {
   proved require is_legal(bench.protocol, best.steps) and at < best.steps.size
   proved require has_field(bench.protocol, best.steps[at].message.kind, field)
-  claim if succeeds or fails OutOfRuns(_) {
-    deliver never failed
-      and is_kept_or_confirmed(old best, best)
-      and has_logged(old bench.crashes, bench.crashes)
-  }
-
+  claim if succeeds or fails OutOfRuns(_) { is_on_track(old bench, bench, old best, best) }
+  claim bench.has_counted_runs(old bench)
   claim before deliver(protocol: followed) { (old bench).may_send(followed) }
   claim save_new failed _ or has_saved_each_crash(old bench.crashes.bugs)
 
@@ -253,6 +267,7 @@ fn simplify_field<Session: Owned, Reply: Owned>(
   var harmless = simplest_value(field), value = harmless
   while value != crashing and at < best.steps.size {
     invariant is_legal(bench.protocol, best.steps) and best.steps.size <= old best.steps.size
+    invariant is_on_track(old bench, bench, old best, best)
     invariant if at < best.steps.size {
       best.steps[at].message.kind == (old best).steps[at].message.kind
     }

@@ -20,9 +20,9 @@ fn shrunk(protocol: Protocol, messages: [Message]) -> Text? {
     steps = trace_path(protocol, messages)
     crash = bench.run(steps, :planned, (_, _) => :accept, detail => detail)
       else panic("the sequence doesn't crash")
-    best =
-      shrink(edit bench, steps, crash, (_, _) => :accept, detail => detail).best else return none
-    outline(best.steps.map(step => step.message))
+    var best: Reproduced? = none
+    shrink(edit bench, edit best, steps, crash, (_, _) => :accept, detail => detail)
+    best.map(found => outline(found.steps.map(step => step.message)))
   })
 }
 
@@ -143,12 +143,9 @@ test "two fields that must stay close don't keep it going forever" {
     folder = grants.fake_folder()
     var bench = Bench.new(protocol, transport, folder)
     bench.allow_runs(Size.largest())
-    expect shrink(
-      edit bench,
-      steps,
-      NamedCrash { at: 0, detail: "in the window", bug: "in the window" },
-      (_, _) => :accept,
-      detail => detail,
-    ).best is not none
+    crash = NamedCrash { at: 0, detail: "in the window", bug: "in the window" }
+    var best: Reproduced? = none
+    shrink(edit bench, edit best, steps, crash, (_, _) => :accept, detail => detail)
+    expect best is not none
   })
 }
