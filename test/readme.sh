@@ -1,6 +1,7 @@
 #!/bin/sh
 # Builds README.md's first example in a project that adds this package, as a user's would. Then it
-# has that example's transport write a file, which is allowed, and its check, which mustn't build.
+# has that example's transport write a file, which is allowed, and its check or its naming, which
+# mustn't build.
 set -e
 package=$PWD
 work=$(mktemp -d)
@@ -15,16 +16,24 @@ awk '/^```$/ { exit } is_code { print } /^```stet/ { is_code = 1 }' "$package/RE
 
 stet build src/main.stet -o lamp
 ./lamp > printed
-test -s printed
-test "$(grep -c 'shrunk: .*toggle.*dim.*201.*toggle' printed)" -eq "$(wc -l < printed)"
-test "$(ls crashes | wc -l)" -eq "$(wc -l < printed)"
+test "$(wc -l < printed)" -eq 2
+grep 'shrunk: .*toggle.*dim.*201.*toggle' printed
+grep '^watchdog reset: sequences \[[0-9]*, ' printed
+test "$(ls crashes | wc -l)" -eq 1
 
 awk 'NR == 1 { print "import io" } { print } /^fn send/ { print "  io.save(\"sent\", message.kind)" }' \
   src/main.stet > logging
 mv logging src/main.stet
 stet check src/main.stet
+cp src/main.stet allowed
 
-awk '{ print } /^fn check/ { print "  io.save(\"seen\", reply) catch _ {}" }' src/main.stet > meddling
-mv meddling src/main.stet
-if stet build src/main.stet -o lamp > refusal 2>&1; then exit 1; fi
-grep effect-not-allowed refusal
+expect_refusal() {
+  if stet build src/main.stet -o lamp > refusal 2>&1; then exit 1; fi
+  grep effect-not-allowed refusal
+}
+
+awk '{ print } /^fn check/ { print "  io.save(\"seen\", reply) catch _ {}" }' allowed > src/main.stet
+expect_refusal
+
+sed '/^fn name_bug/s/{ /{ io.save("seen", detail) catch _ {}; /' allowed > src/main.stet
+expect_refusal
