@@ -10,9 +10,11 @@ None.
 4. A sequence that's called shrunk has crashed my target again, with the same bug, when it was rerun. Each of a finding's details is one that its messages gave at their last message.
 5. The same seed gives me the same sequences.
 6. A bug isn't lost: every bug that crashed my target has a saved finding before anything more is sent. Each of my plan's sequences that crashed is listed under just one bug, and gets a finding unless that bug already has a `shrunk` or `out_of_runs` one. A failure of my transport is never called a crash.
-7. A fuzzer or a replay that was cut short never looks like one that passed.
+7. A fuzzer or a replay that was cut short never looks like one that passed. So a report says how many of my plan's sequences the time limit left out.
 8. Shrinking never changes a finding's bug: its messages and its original both crashed my target with that bug.
 9. No sequence is followed by more than `shrink_runs` runs of shrinking.
+10. No run begins once my plan's time limit has passed.
+11. Until then, my target is sent just what it would be sent with no time limit.
 
 ## Other rules
 - A transport has `open` as well as `send`, since a rerun means nothing on a target that's crashed or halfway through a session.
@@ -24,7 +26,9 @@ None.
 - A met bug that's left as `met_while_shrinking` or ends as `not_reproduced` isn't taken up when shrinking meets it again, even for a later sequence. It only gets another chance if one of the plan's sequences crashes with it.
 - A crash that doesn't happen again is saved whole, as `not_reproduced`.
 - A crash that can't be saved stops the fuzzer with the folder's failure, also when the folder was deleted during the campaign.
-- A failure, a cancel or a deadline gives no report. Only the saved findings are left, and one that was being shrunk has just its original.
+- A failure, a cancel or a deadline gives no report. Only the saved findings are left, and one that was being shrunk has just its original. That holds even if the time limit has passed too.
+- A run begins when its `open` is called. A time limit of zero or less allows none, so the report has every sequence left out.
+- A met bug is still waiting until its first run begins.
 - A state has at most one transition for each kind of message, and the start state has at least one. A state that can't be reached is allowed, and is never visited.
 - Fields with the same name share their earlier values, even across kinds of message, so that a later message often repeats an id.
 - The fuzzer goes on after a crash. Only its own campaign's findings make a crash a repeat, and not those that are already in the folder.
