@@ -58,7 +58,8 @@ pub data Fuzzer<Session: Owned, Reply: Owned> {
 // Sends the plan's sequences. Each that crashes the target is shrunk and saved in the folder, which
 // is made if it's missing, unless its bug has been shrunk already. A new bug that's met while
 // shrinking is saved and shrunk too. If the transport or the folder fails, or the task is canceled,
-// this fails, and the crashes that were saved by then stay there.
+// this fails, and the crashes that were saved by then stay there. If the plan's time is up, it
+// begins no more runs, and returns what it has so far.
 //
 // `name_bug` is given each crash's detail, and crashes that get equal names are the same bug.
 pub fn Fuzzer.run(
@@ -67,7 +68,7 @@ pub fn Fuzzer.run(
   folder: grants.Writable,
   check: readonly fn(Step, Reply) -> Verdict,
   name_bug: readonly fn(Text) -> Text = whole_detail,
-) -> Report fails error.Error | io.Error uses files, tasks {
+) -> Report fails error.Error | io.Error uses files, tasks, Clock {
   // `deliver` only takes legal sequences, and this says whose rules they're legal by. And whichever
   // run crashes the target, a finding with that bug is saved before anything more is sent.
   claim before transport.deliver(protocol: followed) {
@@ -94,7 +95,7 @@ pub fn Fuzzer.run(
 
   // No sequence is skipped, no finding is dropped, and each crash is listed under its bug.
   // `fuzz_sequence` has the claims that each finding is saved, and that the plan's limit is kept.
-  claim if succeeds { campaign.is_complete(plan, result.findings) }
+  claim if succeeds { campaign.is_complete(plan, result) }
   claim if succeeds { campaign.accounts_for_each_crash(result) }
   claim never uses transport.deliver except [campaign.fuzz_sequence]
 
@@ -110,7 +111,7 @@ pub fn Fuzzer.run(
     name_bug,
   ]
 
-  var test_bench = bench.Bench.new(@protocol, @transport, folder)
+  var test_bench = bench.Bench.new(@protocol, @transport, folder, plan.time_limit)
   campaign.run_plan(edit test_bench, plan, folder, check, name_bug)
 }
 

@@ -963,3 +963,99 @@ test "a crash that's met while shrinking isn't lost to such a cancel either" {
     ("crash-1-0.json", "unfinished", 1, "boom"),
   ]
 }
+
+fn open_in_a_second() -> FakeSession {
+  _ = tasks.sleep(1s)
+  FakeTarget.open()
+}
+
+fn timed_transport() -> Transport<FakeSession, Text> {
+  Transport { ..fake_transport(), open: open_in_a_second }
+}
+
+// Each run takes a second, and every reply is rejected.
+fn fuzz_for(time_limit: Duration?, plan: Plan) -> Report {
+  FakeTarget.bugs = three_bugs()
+  runs.keeping(() => {
+    fuzzer = Fuzzer { protocol: set_protocol, transport: timed_transport() }
+    fuzzer.run(Plan { ..plan, time_limit }, grants.fake_folder(), (_, _) => :reject("nak"))
+  })
+}
+
+const eight_sets = Plan { seed: 14, sequences: 8, length: 1 }
+
+expect Plan { seed: 1 }.time_limit is none
+
+test "once the time is up, no run begins, and the report says how many sequences were left out" {
+  report = fuzz_for(57500ms, eight_sets)
+  expect FakeTarget.runs.size == 58 and report.sequences_left_out == 4
+  expect FakeTarget.runs[55..].map(outline) == ["set(959)", "set(0)", "set(1)"]
+  expect report.findings.map(each => "{each.status.name} {outline(each.messages)}")
+    == ["shrunk set(900)", "shrunk set(400)", "shrunk set(100)"]
+  expect report.bugs == [
+    FoundBug { name: "overflow", sequences: [0, 1], file: "crash-14-0.json" },
+    FoundBug { name: "stack smash", sequences: [], file: "crash-14-0.2.json" },
+    FoundBug { name: "assert", sequences: [], file: "crash-14-0.3.json" },
+  ]
+
+  expect_saved(report.findings)
+}
+
+test "a crash isn't shrunk if the time ran out during its run" {
+  findings = fuzz_for(500ms, one_set).findings
+  expect FakeTarget.runs.size == 1
+  expect findings.map(summary)
+    == ["crash-5-0.json out_of_runs: set(999) overflow, from set(999) overflow"]
+  expect_saved(findings)
+}
+
+test "a time limit that isn't reached changes nothing, and is counted afresh for each call" {
+  unlimited = fuzz_for(none, eight_sets)
+  all_runs = FakeTarget.runs
+  expect all_runs.size == 62 and unlimited.bugs[1].sequences == [5]
+  plan = Plan { ..eight_sets, time_limit: each(61500ms, Duration.from_seconds(Int.max_value())) }
+  runs.keeping(() => {
+    fuzzer = Fuzzer { protocol: set_protocol, transport: timed_transport() }
+    for name in ["first", "second"] {
+      FakeTarget.runs = []
+      expect fuzzer.run(plan, grants.writable("crashes/{name}"), (_, _) => :reject("nak"))
+        == unlimited
+      expect FakeTarget.runs == all_runs
+    }
+  })
+}
+
+test "shrinking stops at whichever of its two limits comes first" {
+  report = fuzz_for(13500ms, Plan { ..eight_sets, shrink_runs: 6 })
+  expect FakeTarget.runs.size == 14 and report.sequences_left_out == 2
+  expect report.findings.map(summary) == [
+    "crash-14-0.json out_of_runs: set(1000) overflow, from set(1000) overflow",
+    "crash-14-0.2.json met_while_shrinking: set(500) stack smash, from set(500) stack smash",
+    "crash-14-5.json out_of_runs: set(573) stack smash, from set(573) stack smash",
+  ]
+
+  expect_saved(report.findings)
+}
+
+test "a run that's under way when the time is up goes on to its end, and counts as usual" {
+  FakeTarget.bugs = [Bug { detail: "real", triggers: List.filled(6, Trigger { kind: "ping" }) }]
+  start = Clock.monotonic()
+  report = runs.keeping(() => {
+    fuzzer = Fuzzer { protocol: ping_protocol, transport: slow_transport() }
+    plan = Plan { ..six_pings, sequences: 3, time_limit: 2500ms }
+    fuzzer.run(plan, grants.fake_folder(), (_, _) => :reject("nak {FakeTarget.runs[0].size}"))
+  })
+
+  // The fake disk takes a little time over the saves.
+  expect (Clock.monotonic() - start).round_down(250ms) == 6s
+  expect run_sizes() == [6] and report.sequences_left_out == 2
+  expect report.findings.map(brief) == [("crash-1-0.json", "out_of_runs", 6, "real")]
+  expect report.bad_replies.map(bad => bad.messages().size) == [1, 2, 3, 4, 5]
+  expect_saved(report.findings)
+}
+
+test "a campaign that had no time for any run doesn't look like one that passed" {
+  expect fuzz_for(each(0s, -1s, Duration.from_seconds(Int.min_value())), eight_sets)
+    == Report { findings: [], bad_replies: [], bugs: [], sequences_left_out: 8 }
+  expect FakeTarget.runs.is_empty()
+}

@@ -7,6 +7,7 @@ import ./crash_log {
 import ./findings { save_new }
 import ./paths { Message, Step, is_legal, messages_of }
 import ./protocol { Protocol }
+import ./timer { Timer }
 import ./transport { Rejection, Run, Transport, Verdict, deliver }
 
 // A reason that the check gave, for the reply to the message at `at` in a run. A run's bad replies
@@ -19,12 +20,13 @@ pub fn BadReply.messages(self) -> [Message] { @run.value[..@at + 1] }
 pub type Bench<Session: Owned, Reply: Owned> {
   pub readonly protocol: read Protocol,
   transport: read Transport<Session, Reply>,
+  pub readonly timer: Timer,
   pub crashes: CrashLog,
   pub readonly runs_left: Size = 0,  // For shrinking, until the plan's next sequence.
   pub readonly bad_replies: Map<Text, BadReply> = Map(),
 }
 
-// Shrinking needs a run, and has none left.
+// A run is needed, but the time is up, or it's for shrinking and that has none left.
 pub data OutOfRuns {}
 
 // A sequence that has crashed the target with its bug when it was rerun. Only `Bench.reproduce`
@@ -81,16 +83,22 @@ pub fn Bench.new(
   protocol: Protocol,
   transport: Transport<Session, Reply>,
   folder: grants.Writable,
+  time_limit: Duration? = none,
 ) -> Bench<Session, Reply> {
-  Bench { protocol, transport, crashes: CrashLog.new(folder) }
+  Bench { protocol, transport, timer: Timer.start(time_limit), crashes: CrashLog.new(folder) }
 }
 
 pub fn Bench.allow_runs(edit self, count: Size) { @runs_left = count }
 
-// This comes before each run that's made for shrinking.
-pub fn Bench.spend_run(edit self) { @runs_left = Size.of(@runs_left - 1) else fail OutOfRuns {} }
+// Fails unless a run may begin now, and counts it if it's for shrinking.
+fn Bench.admit_run(edit self, purpose: Purpose) {
+  cost = if purpose == :planned { 0 } else { 1 }
+  if @runs_left < cost or @timer.is_up() { fail OutOfRuns {} }
+  @runs_left -= cost
+}
 
-// Every run of a campaign is made here, so a crash is recorded before anything more is sent.
+// Every run of a campaign is made here, so each keeps to the plan's limits, and a crash is recorded
+// before anything more is sent.
 pub fn Bench.run(
   edit self,
   steps: [Step],
@@ -103,6 +111,7 @@ pub fn Bench.run(
   claim if succeeds and purpose != :planned { has_logged(old @crashes, @crashes) }
   claim save_new failed _ or has_saved_each_crash(old @crashes.bugs)
 
+  @admit_run(purpose)
   run = deliver(@transport, @protocol, steps, check)
   @keep_bad_replies(steps, run.rejections)
   crash = try run.crash
@@ -165,7 +174,6 @@ pub fn Bench.reproduce(
   claim save_new failed _ or has_saved_each_crash(old @crashes.bugs)
 
   sent = steps[..crash.at + 1]
-  @spend_run()
   again = try @run(sent, :rerun, check, name_bug)
   if again.bug != crash.bug {
     if is_last_try { return none }

@@ -18,12 +18,24 @@ pub type Count = Size where it >= 1
 
 // A sequence has `length` messages, unless it comes to a state that has no way out. At most
 // `shrink_runs` runs of shrinking follow it, counting reruns and those for the bugs that it meets.
-pub data Plan { seed: Int, sequences: Count = 100, length: Count = 50, shrink_runs: Size = 2000 }
+// No run begins once `time_limit` has passed since the fuzzer was called.
+pub data Plan {
+  seed: Int,
+  sequences: Count = 100,
+  length: Count = 50,
+  shrink_runs: Size = 2000,
+  time_limit: Duration? = none,
+}
 
 // There's a finding for each sequence that crashed, unless its bug was settled by then. It's
 // followed by one for each new bug that was met while shrinking it. There's a bad reply for each
 // reason that the check gave.
-pub data Report { findings: List<Finding>, bad_replies: List<BadReply>, bugs: List<FoundBug> = [] }
+pub data Report {
+  findings: List<Finding>,
+  bad_replies: List<BadReply>,
+  bugs: List<FoundBug> = [],
+  sequences_left_out: Size = 0,  // How many, at the plan's end, weren't sent since the time was up.
+}
 
 // What came of one of the plan's sequences. It has a bug if it crashed the target.
 data Fuzzed { bug: Text?, findings: List<Finding> }
@@ -63,17 +75,19 @@ spec fn was_not_confirmed(messages: [Message], bug: Text) -> Bool {
   any deliver(steps: sent) returned run { carries(sent, messages) and fails_to_confirm(run, bug) }
 }
 
-// Each of the plan's sequences was fuzzed once, and these are the findings that they gave.
-pub spec fn is_complete(plan: Plan, findings: [Finding]) -> Bool {
-  fuzz_sequence.calls.size == plan.sequences
-    and (every index in 0..plan.sequences {
+// Each of the plan's sequences was fuzzed once, except the last few that the report says were left
+// out, and it has the findings that they gave.
+pub spec fn is_complete(plan: Plan, report: Report) -> Bool {
+  count = plan.sequences - report.sequences_left_out
+  fuzz_sequence.calls.size == count + min(report.sequences_left_out, 1)
+    and (every index in 0..count {
       any fuzz_sequence(plan: followed, index: fuzzed) returned _ {
         followed == plan and fuzzed == index
       }
     })
     and every fuzz_sequence returned answer {
       every found in answer.findings {
-        any finding in findings { identical(finding, found) }
+        any finding in report.findings { identical(finding, found) }
       }
     }
 }
@@ -161,7 +175,7 @@ pub fn run_plan<Session: Owned, Reply: Owned>(
     every finding in result.findings { is_truthful(finding) }
   }
 
-  claim if succeeds { is_complete(plan, result.findings) }
+  claim if succeeds { is_complete(plan, result) }
   claim if succeeds { accounts_for_each_crash(result) }
   claim before deliver(protocol: followed) {
     identical(followed, old bench.protocol) and has_lost_no_crash()
@@ -170,7 +184,7 @@ pub fn run_plan<Session: Owned, Reply: Owned>(
   claim save_new failed _ or has_lost_no_crash()
 
   folder.make_folders(".")
-  var findings = List<Finding>(), crashes = Map<Size, Text>()
+  var findings = List<Finding>(), crashes = Map<Size, Text>(), sequences_left_out: Size = 0
   for index in 0..plan.sequences {
     invariant has_lost_no_crash()
     invariant every bug in bench.crashes.bugs { is_saved(bug) }
@@ -184,18 +198,22 @@ pub fn run_plan<Session: Owned, Reply: Owned>(
         }
     }
 
-    fuzzed = fuzz_sequence(edit bench, plan, index, folder, check, name_bug)
+    fuzzed = fuzz_sequence(edit bench, plan, index, folder, check, name_bug) catch OutOfRuns(_) {
+      sequences_left_out = plan.sequences - index
+      break
+    }
+
     if fuzzed.bug is some(bug) { crashes[index] = bug }
     findings.append(fuzzed.findings)
   }
 
   bugs = list_bugs(findings, crashes)
-  Report { findings, bad_replies: bench.bad_replies.values(), bugs }
+  Report { findings, bad_replies: bench.bad_replies.values(), bugs, sequences_left_out }
 }
 
 // Sends one of the plan's sequences. If that crashes the target with a bug that isn't settled, it's
 // shrunk and saved, and its finding is returned, followed by those of the bugs that were met on the
-// way, which are shrunk too.
+// way, which are shrunk too. It fails with `OutOfRuns` if the time is up before it's sent.
 fn fuzz_sequence<Session: Owned, Reply: Owned>(
   edit bench: Bench<Session, Reply>,
   plan: Plan,

@@ -12,7 +12,7 @@ pub type Status =
   | unfinished  // The fuzzer stopped before it had finished shrinking. Only a file can say this.
   // A run that was shrinking another crash met a new bug, which hasn't been shrunk.
   | met_while_shrinking
-  | out_of_runs  // Shrinking needed more runs than the plan allows.
+  | out_of_runs  // Shrinking needed more runs or time than the plan allows.
 
 // The bug has had its turn at being shrunk.
 pub fn Status.settles_bug(self) -> Bool { self is (:shrunk | :out_of_runs) }

@@ -31,8 +31,8 @@ spec fn is_on_track<Session: Owned, Reply: Owned>(
 }
 
 // Looks for a smaller sequence with the crash's bug, and fails with `OutOfRuns` if that takes more
-// runs than the bench has left. Either way, `best` is the smallest that a rerun has confirmed. It
-// stays none if not even the original was.
+// runs or time than the bench has left. Either way, `best` is the smallest that a rerun has
+// confirmed. It stays none if not even the original was.
 pub fn shrink<Session: Owned, Reply: Owned>(
   edit bench: Bench<Session, Reply>,
   edit best: Reproduced?,
@@ -129,7 +129,6 @@ fn adopt<Session: Owned, Reply: Owned>(
   }
 
   if candidate.is_empty() { return false }
-  bench.spend_run()
   crash = bench.run(candidate, :candidate, check, name_bug) else return false
   if crash.bug != best.bug { return false }
 

@@ -11,7 +11,7 @@ cd "$work"
 mkdir src
 head -n 1 "$package/package.stet" > package.stet
 stet add "$package" acme/seqfuzz
-echo "  may use files, tasks" >> package.stet
+echo "  may use Clock, files, tasks" >> package.stet
 awk '/^```$/ { exit } is_code { print } /^```stet/ { is_code = 1 }' "$package/README.md" > src/main.stet
 
 stet build src/main.stet -o lamp
