@@ -1059,3 +1059,28 @@ test "a campaign that had no time for any run doesn't look like one that passed"
     == Report { findings: [], bad_replies: [], bugs: [], sequences_left_out: 8 }
   expect FakeTarget.runs.is_empty()
 }
+
+test "when the time is up, the finding in hand keeps what's confirmed, and the rest is reported" {
+  report = fuzz_for(7500ms, one_set)
+  expect FakeTarget.runs.size == 8 and report.sequences_left_out == 0
+  expect report.findings.map(summary) == [
+    "crash-5-0.json out_of_runs: set(937) overflow, from set(999) overflow",
+    "crash-5-0.2.json met_while_shrinking: set(500) stack smash, from set(500) stack smash",
+  ]
+
+  expect report.bugs == bugs_of_one_set[..2]
+  expect report.bad_replies.map(bad => "{bad.reason}: {outline(bad.messages())}") == ["nak: set(0)"]
+  expect_saved(report.findings)
+}
+
+test "a met bug is still waiting unless its first run began in time" {
+  (time_limit, run_count, expected) = each(
+    (17500ms, 18, "shrunk set(900), met_while_shrinking set(500)"),
+    (18500ms, 19, "shrunk set(900), out_of_runs set(500)"),
+  )
+
+  findings = fuzz_for(time_limit, one_set).findings
+  expect FakeTarget.runs.size == run_count
+  expect findings.map(each => "{each.status.name} {outline(each.messages)}").join(", ") == expected
+  expect_saved(findings)
+}

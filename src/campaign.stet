@@ -344,7 +344,7 @@ fn shrink_findings<Session: Owned, Reply: Owned>(
     if is_own or (bench.runs_left > 0 and not bench.crashes.possible_flukes.has(finding.bug)) {
       shrink_finding(edit bench, edit finding, check, name_bug)
       prove is_own_or_met(finding, own)
-      save_again(finding, folder)
+      if finding.status is not :met_while_shrinking { save_again(finding, folder) }
       if finding.status.settles_bug() { bench.crashes.settle(finding.bug) }
     }
 
@@ -357,6 +357,7 @@ fn shrink_findings<Session: Owned, Reply: Owned>(
 }
 
 // Shrinks a finding that has only its original so far, and gives it the status that it ends with.
+// A met bug is left waiting if the time is up before its first run.
 fn shrink_finding<Session: Owned, Reply: Owned>(
   edit bench: Bench<Session, Reply>,
   edit finding: Finding,
@@ -368,8 +369,12 @@ fn shrink_finding<Session: Owned, Reply: Owned>(
   claim if succeeds {
     deliver never failed
       and has_logged(old bench.crashes, bench.crashes)
-      and finding.status is not (:unfinished | :met_while_shrinking)
+      and finding.status is not :unfinished
       and is_truthful_beyond_original(finding)
+  }
+
+  claim if succeeds and finding.status is :met_while_shrinking {
+    identical(finding, old finding) and deliver never called
   }
 
   claim bench.has_counted_runs(old bench)
@@ -382,11 +387,13 @@ fn shrink_finding<Session: Owned, Reply: Owned>(
   }
 
   crash = NamedCrash { at: steps.size - 1, detail: finding.original_detail, bug: finding.bug }
+  runs_allowed = bench.runs_left
   var best: Reproduced? = none, is_out_of_runs = false
   shrink(edit bench, edit best, steps, crash, check, name_bug) catch OutOfRuns(_) {
     is_out_of_runs = true
   }
 
+  if finding.status is :met_while_shrinking and bench.runs_left == runs_allowed { return }
   if best is some(found) {
     finding.messages = messages_of(found.steps)
     finding.detail = found.detail
