@@ -6,6 +6,7 @@ pub module
 import error
 import grants
 import io
+import tasks
 import ./src/bench
 import ./src/bug_list
 import ./src/campaign
@@ -130,5 +131,7 @@ pub fn Fuzzer.replay(self, messages: [Message], check: readonly fn(Step, Reply) 
   claim if succeeds { transport.deliver returned result }
   claim if paths.is_path(@protocol, messages) { transport.deliver called }
 
-  transport.deliver(@transport, @protocol, paths.trace_path(@protocol, messages), check)
+  steps = paths.trace_path(@protocol, messages)
+  _ = tasks.yield_now()  // This lets another task's cancel arrive, which `deliver` then fails at.
+  transport.deliver(@transport, @protocol, steps, check)
 }

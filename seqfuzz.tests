@@ -1084,3 +1084,39 @@ test "a met bug is still waiting unless its first run began in time" {
   expect findings.map(each => "{each.status.name} {outline(each.messages)}").join(", ") == expected
   expect_saved(findings)
 }
+
+// It never waits, so other tasks only run when the fuzzer makes way for them.
+fn compute_and_reply(edit session: FakeSession, message: Message) -> Outcome<Text> {
+  Sim.block_core(100)
+  FakeTarget.send(edit session, message)
+}
+
+// Once the first run has sent its one message, another task does this at the next chance it gets.
+// It then cancels the fuzzer, if it returns.
+fn fuzz_beside(time_limit: Duration, meddle: concurrent fn()) -> Report {
+  runs.keeping(() => {
+    transport = Transport { ..fake_transport(), send: compute_and_reply }
+    fuzzer = Fuzzer { protocol: ping_protocol, transport }
+    tasks.cancel_when(
+      () => fuzzer.run(Plan { seed: 1, length: 1, time_limit }, grants.fake_folder(), expect_ok),
+      () => {
+        while FakeTarget.runs.first()?.size != 1 { _ = tasks.sleep(0s) }
+        meddle()
+      },
+    )
+  })
+}
+
+test "no run begins if another task uses up the time just before it" {
+  report = fuzz_beside(1s, () => {
+    Sim.block_core(2000)
+    _ = tasks.sleep(1h)
+  })
+
+  expect run_sizes() == [1] and report.sequences_left_out == 99
+}
+
+test "a cancel gives no report, even if the time is up too" {
+  expect fuzz_beside(50ms, () => {}) fails io.Error { reason: :canceled, .. }
+  expect run_sizes() == [1]
+}

@@ -8,7 +8,7 @@ import ./findings { save_new }
 import ./paths { Message, Step, is_legal, messages_of }
 import ./protocol { Protocol }
 import ./timer { Timer }
-import ./transport { Rejection, Run, Transport, Verdict, deliver }
+import ./transport { Rejection, Run, Transport, Verdict, deliver, stop_if_canceled }
 
 // A reason that the check gave, for the reply to the message at `at` in a run. A run's bad replies
 // share its messages, since every reply may have a reason of its own.
@@ -93,7 +93,11 @@ pub fn Bench.allow_runs(edit self, count: Size) { @runs_left = count }
 // Fails unless a run may begin now, and counts it if it's for shrinking.
 fn Bench.admit_run(edit self, purpose: Purpose) {
   cost = if purpose == :planned { 0 } else { 1 }
-  if @runs_left < cost or @timer.is_up() { fail OutOfRuns {} }
+  if @runs_left < cost { fail OutOfRuns {} }
+
+  // Other tasks may take any time here, so the clock is read afterward.
+  stop_if_canceled()
+  if @timer.is_up() { fail OutOfRuns {} }
   @runs_left -= cost
 }
 

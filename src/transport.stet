@@ -30,6 +30,7 @@ pub data Rejection { at: Size, reason: Text }
 pub data Run { crash: Crash?, rejections: List<Rejection> }
 
 // Sends the steps in a new session, until they run out or the target crashes. It fails at a cancel.
+// It doesn't yield before `open`, so that a run begins as soon as it's been found to be in time.
 pub fn deliver<Session: Owned, Reply: Owned>(
   transport: Transport<Session, Reply>,
   protocol: Protocol,
@@ -69,7 +70,7 @@ pub fn deliver<Session: Owned, Reply: Owned>(
     every rejection in result.rejections { rejection.at < steps.size }
   }
 
-  stop_if_canceled()
+  if tasks.is_canceled() { fail canceled() }
   var session = open_session(transport.open), rejections = List<Rejection>()
   for at, step in steps {
     invariant send_one.calls.size == at
@@ -92,7 +93,7 @@ pub fn deliver<Session: Owned, Reply: Owned>(
 }
 
 // This yields, since another task's cancel only arrives at a wait, and a transport may have none.
-fn stop_if_canceled() {
+pub fn stop_if_canceled() {
   if not tasks.yield_now() { fail canceled() }
 }
 
