@@ -747,7 +747,8 @@ fn has_new_bug(run: Size, script: Script) -> Bool {
     .all(each => each.map(other => before_at(other.detail)) != before_at(crash.detail))
 }
 
-// Any run may be the target's last, so none is opened while a new bug is still unsaved.
+// Any run may be the target's last, so none is opened while a new bug is still unsaved. Each takes
+// a second.
 fn open_once_saved(script: Script) -> FakeSession {
   if Size.of(FakeTarget.runs.size - 1) is some(run) and has_new_bug(run, script) {
     expect saved_findings().any(each => {
@@ -756,7 +757,7 @@ fn open_once_saved(script: Script) -> FakeSession {
     })
   }
 
-  FakeTarget.open()
+  open_in_a_second()
 }
 
 fn fuzz_by_script(plan: Plan, protocol: Protocol, script: Script) -> List<Finding> {
@@ -910,6 +911,7 @@ test "however a target crashes, a finding's own messages gave each of its detail
 }
 
 type FewRuns = Int where 0 <= it <= 15
+type FewSeconds = Int where 0 <= it <= 40
 
 // With a narrow field, shrinking is soon over, so a script reaches met bugs and later sequences.
 test "however a target crashes, the runs and the report are those of a plain model" (
@@ -917,15 +919,20 @@ test "however a target crashes, the runs and the report are those of a plain mod
   draws: [Draws; 3],
   is_narrow: Bool,
   limit: FewRuns?,
+  seconds: FewSeconds?,
 ) {
   protocol = set_protocol_up_to(if is_narrow { 2 } else { 1000 })
-  plan = Plan { seed, sequences: 4, length: 3, shrink_runs: limit else 2000 }
+
+  // The fake disk's saves take less than this half second in all.
+  time_limit = seconds.map(count => count * 1s - 500ms)
+  plan = Plan { seed, sequences: 4, length: 3, shrink_runs: limit else 2000, time_limit }
   var expected = Model { plan, script: draws.flat_map(script_of) }
   for index in 0..plan.sequences { expected.fuzz(index, sequence(protocol, plan, index)) }
 
   report = report_by_script(plan, protocol, expected.script)
   expect FakeTarget.runs == expected.runs
   expect report.findings == expected.findings and report.bugs == expected.bugs
+  expect report.sequences_left_out == expected.sequences_left_out
   expect_saved(report.findings)
 }
 
@@ -1119,4 +1126,32 @@ test "no run begins if another task uses up the time just before it" {
 test "a cancel gives no report, even if the time is up too" {
   expect fuzz_beside(50ms, () => {}) fails io.Error { reason: :canceled, .. }
   expect run_sizes() == [1]
+}
+
+test "whenever the time is up, the target is sent just the runs that would have begun by then" {
+  backward = Trigger { kind: "write", fields: [Field { name: "offset", low: -500, high: -1 }] }
+  FakeTarget.bugs = [
+    Bug { detail: "boom", triggers: [big_write] },
+    Bug { detail: "underflow", triggers: [backward] },
+  ]
+
+  plan = Plan { seed: 5, sequences: 4, length: 5 }
+  expect fuzz_slowly(plan).bugs.size == 2
+  all_runs = FakeTarget.runs
+
+  // Each message takes a second.
+  var start = 0s
+  for count, run in all_runs {
+    for (time_limit, begun) in [(start - 500ms, count), (start + 500ms, count + 1)] {
+      start_afresh()
+      expect_saved(fuzz_slowly(Plan { ..plan, time_limit }).findings)
+      expect FakeTarget.runs == all_runs[..begun]
+    }
+
+    start += run.size * 1s
+  }
+}
+
+test "the time that it takes to make the folder counts too" {
+  expect fuzz_for(1us, eight_sets).sequences_left_out == 8
 }

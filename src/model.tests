@@ -1,5 +1,6 @@
 // A slow, plain model of a campaign, which shares no logic with the package. Its protocol has one
 // state, and one kind of message, `set`, whose field `v` starts at 0. A sequence has at most 7.
+// Each run takes a second.
 
 import ../seqfuzz { Crash, Finding, FoundBug, Message, Plan, Status }
 
@@ -15,11 +16,17 @@ pub data Model {
   runs: List<List<Message>> = [],
   findings: List<Finding> = [],
   bugs: List<FoundBug> = [],
+  sequences_left_out: Size = 0,
   last_planned_run: Size = 0,
   first_met_in_reruns: List<Text> = [],
 }
 
 pub fn Model.fuzz(edit self, index: Size, messages: [Message]) {
+  if not @has_time_left() {
+    @sequences_left_out += 1
+    return
+  }
+
   @last_planned_run = @runs.size
   crash = @send(messages) else return
   var at = @findings.size
@@ -39,7 +46,13 @@ pub fn Model.fuzz(edit self, index: Size, messages: [Message]) {
   }
 }
 
-fn Model.has_runs_left(self) -> Bool { @runs[@last_planned_run + 1..].size < @plan.shrink_runs }
+fn Model.has_time_left(self) -> Bool {
+  if @plan.time_limit is some(limit) { @runs.size * 1s < limit } else { true }
+}
+
+fn Model.has_runs_left(self) -> Bool {
+  @has_time_left() and @runs[@last_planned_run + 1..].size < @plan.shrink_runs
+}
 
 type NoRunLeft {}
 
