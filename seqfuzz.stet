@@ -14,6 +14,7 @@ import ./src/crash_log
 import ./src/findings
 import ./src/paths
 import ./src/protocol
+import ./src/timer
 import ./src/transport
 import ./src/walk
 
@@ -81,6 +82,17 @@ pub fn Fuzzer.run(
   // The last run's crash is saved too, even if this fails, unless it's that save that fails.
   claim findings.save_new failed _ or crash_log.has_lost_no_crash()
 
+  // No run begins once the plan's time is up. There's just one timer, and `Bench.run` has the claim
+  // that it asks that before each run.
+  claim timer.Timer.start.calls.size == 1
+  claim before timer.Timer.start(limit) { limit == plan.time_limit }
+  claim never uses transport.deliver except [bench.Bench.run]
+
+  // No sequence is left out until then.
+  claim if succeeds and result.sequences_left_out > 0 {
+    plan.time_limit is not none and timer.Timer.is_up returned true
+  }
+
   // If the transport fails, so does this.
   claim if succeeds { transport.deliver never failed }
 
@@ -94,8 +106,8 @@ pub fn Fuzzer.run(
   claim before findings.save_new(finding) { campaign.is_truthful(finding) }
   claim before findings.save_again(finding) { campaign.is_truthful(finding) }
 
-  // No sequence is skipped, no finding is dropped, and each crash is listed under its bug.
-  // `fuzz_sequence` has the claims that each finding is saved, and that the plan's limit is kept.
+  // No other sequence is skipped, no finding is dropped, and each crash is listed under its bug.
+  // `fuzz_sequence` has the claims that each finding is saved, and that `shrink_runs` is kept to.
   claim if succeeds { campaign.is_complete(plan, result) }
   claim if succeeds { campaign.accounts_for_each_crash(result) }
   claim never uses transport.deliver except [campaign.fuzz_sequence]

@@ -74,6 +74,11 @@ pub spec fn Bench.may_send(self, followed: Protocol) -> Bool {
   identical(followed, @protocol) and has_saved_each_crash(@crashes.bugs)
 }
 
+// This bench has a time limit, and that has been found to have passed.
+pub spec fn Bench.is_out_of_time(self) -> Bool {
+  @timer.limit is not none and Timer.is_up returned true
+}
+
 // Each run has been paid for, from what this bench had left.
 pub spec fn Bench.has_counted_runs(self, earlier: Bench<Session, Reply>) -> Bool {
   deliver.calls.size <= earlier.runs_left and deliver.calls.size + @runs_left == earlier.runs_left
@@ -92,13 +97,13 @@ pub fn Bench.allow_runs(edit self, count: Size) { @runs_left = count }
 
 // Fails unless a run may begin now, and counts it if it's for shrinking.
 fn Bench.admit_run(edit self, purpose: Purpose) {
-  cost = if purpose == :planned { 0 } else { 1 }
-  if @runs_left < cost { fail OutOfRuns {} }
+  is_for_shrinking = purpose != :planned
+  if is_for_shrinking and @runs_left == 0 { fail OutOfRuns {} }
 
   // Other tasks may take any time here, so the clock is read afterward.
   stop_if_canceled()
   if @timer.is_up() { fail OutOfRuns {} }
-  @runs_left -= cost
+  if is_for_shrinking { @runs_left -= 1 }
 }
 
 // Every run of a campaign is made here, so each keeps to the plan's limits, and a crash is recorded
@@ -114,6 +119,11 @@ pub fn Bench.run(
   claim if succeeds and result is some(crash) { crash.at < steps.size }
   claim if succeeds and purpose != :planned { has_logged(old @crashes, @crashes) }
   claim save_new failed _ or has_saved_each_crash(old @crashes.bugs)
+  claim if purpose != :planned { @has_counted_runs(old self) }
+
+  // The timer is asked afresh for each run.
+  claim deliver.calls.size <= 1
+  claim before deliver { last Timer.is_up returned false }
 
   @admit_run(purpose)
   run = deliver(@transport, @protocol, steps, check)
@@ -171,7 +181,7 @@ pub fn Bench.reproduce(
     deliver never failed and has_logged(old @crashes, @crashes)
   }
 
-  claim identical(@protocol, old @protocol)
+  claim identical(@protocol, old @protocol) and identical(@timer, old @timer)
   claim @has_counted_runs(old self)
   claim before save_new(finding) { finding.status == :met_while_shrinking and is_real(finding) }
   claim before deliver(protocol: followed) { (old self).may_send(followed) }
@@ -179,6 +189,7 @@ pub fn Bench.reproduce(
 
   sent = steps[..crash.at + 1]
   again = try @run(sent, :rerun, check, name_bug)
+  prove @has_counted_runs(old self) and has_logged(old @crashes, @crashes)
   if again.bug != crash.bug {
     if is_last_try { return none }
 

@@ -176,6 +176,7 @@ pub fn run_plan<Session: Owned, Reply: Owned>(
   }
 
   claim if succeeds { is_complete(plan, result) }
+  claim if succeeds and result.sequences_left_out > 0 { (old bench).is_out_of_time() }
   claim if succeeds { accounts_for_each_crash(result) }
   claim before deliver(protocol: followed) {
     identical(followed, old bench.protocol) and has_lost_no_crash()
@@ -253,6 +254,9 @@ fn fuzz_sequence<Session: Owned, Reply: Owned>(
       and carries(planned[..finding.original.size], finding.original)
   }
 
+  // It's only left out if the time is up, and then nothing is sent.
+  claim if fails OutOfRuns(_) { deliver never called and (old bench).is_out_of_time() }
+
   // All the runs after that first one are for shrinking.
   claim deliver.calls.size <= 1 + plan.shrink_runs
 
@@ -302,6 +306,7 @@ fn shrink_findings<Session: Owned, Reply: Owned>(
   name_bug: fn(Text) -> Text,
 ) -> List<Finding> {
   proved require bench.crashes.findings.size == 1
+  proved require bench.crashes.findings[0].status == :unfinished
   spec earlier = old bench.crashes
   spec own = earlier.findings[0]
   claim before deliver(protocol: followed) { (old bench).may_send(followed) }
