@@ -60,6 +60,17 @@ fn expect_to_stop_at_a_cancel(protocol: Protocol) {
   panic("it should stop when it's canceled")
 }
 
+// By the real clock, with the most sequences and runs that a plan can ask for.
+fn expect_to_stop_in_time(protocol: Protocol, capacity: Int) {
+  (most, time_limit) = (Size.largest(), 500ms)
+  plan = Plan { seed: 1, sequences: most, length: 10_000, shrink_runs: most, time_limit }
+  start = Clock.monotonic()
+  report = fuzz(protocol, plan, capacity)
+  if Clock.monotonic() - start < time_limit { panic("it should use all of its time") }
+  if report.sequences_left_out == 0 { panic("it should say that it was cut short") }
+  if report.findings.any(each => each.status != :out_of_runs) { panic("shrinking should be cut") }
+}
+
 fn main() {
   protocol = ring(100)
 
@@ -68,6 +79,10 @@ fn main() {
   if not quiet.findings.is_empty() { panic("nothing should crash") }
 
   expect_to_stop_at_a_cancel(protocol)
+
+  // Once with no crash, and once with a crash that would take minutes to shrink.
+  expect_to_stop_in_time(protocol, 10_001)
+  expect_to_stop_in_time(protocol, 2000)
 
   // A crash that needs hundreds of messages.
   long_plan = Plan { seed: 1, sequences: 1, length: 100_000, shrink_runs: Size.largest() }
