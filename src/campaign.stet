@@ -76,10 +76,11 @@ spec fn was_not_confirmed(messages: [Message], bug: Text) -> Bool {
 }
 
 // Each of the plan's sequences was fuzzed once, except the last few that the report says were left
-// out, and it has the findings that they gave.
+// out, and it has the findings that they gave. Only the first of those few was tried, and not sent.
 pub spec fn is_complete(plan: Plan, report: Report) -> Bool {
   count = plan.sequences - report.sequences_left_out
   fuzz_sequence.calls.size == count + min(report.sequences_left_out, 1)
+    and (report.sequences_left_out == 0 or fuzz_sequence failed OutOfRuns(_))
     and (every index in 0..count {
       any fuzz_sequence(plan: followed, index: fuzzed) returned _ {
         followed == plan and fuzzed == index
