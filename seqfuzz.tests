@@ -1155,3 +1155,56 @@ test "whenever the time is up, the target is sent just the runs that would have 
 test "the time that it takes to make the folder counts too" {
   expect fuzz_for(1us, eight_sets).sequences_left_out == 8
 }
+
+// Its target crashes with this detail when `v` is 900 or more.
+fn fuzz_another_target(detail: Text) -> Report {
+  runs.keeping(() => {
+    transport = Transport<Int, Text> {
+      open: () => 0,
+      send: (edit _, message) => {
+        if message.fields.any((_, v) => v >= 900) { :crash(detail) } else { :reply("ok") }
+      },
+    }
+
+    Fuzzer { protocol: set_protocol, transport }.run(one_set, grants.fake_folder(), expect_ok)
+  })
+}
+
+// Its first file is collected during its second `open`, and then another fuzzer may run.
+fn fuzz_while_collected(other_bug: Text?) -> Report {
+  FakeTarget.bugs = three_bugs()[..1].list()
+  runs.keeping(() => {
+    transport = Transport {
+      ..fake_transport(),
+      open: () => {
+        if FakeTarget.runs.size == 1 {
+          grants.fake_folder().remove("crash-5-0.json")
+          if other_bug is some(detail) { _ = fuzz_another_target(detail) }
+        }
+
+        FakeTarget.open()
+      },
+    }
+
+    Fuzzer { protocol: set_protocol, transport }.run(one_set, grants.fake_folder(), expect_ok)
+  })
+}
+
+test "a finding takes the next free name if another fuzzer has taken that of its collected file" {
+  report = fuzz_while_collected("assert")
+  expect saved_findings().map(summary).sorted() == [
+    "crash-5-0.2.json shrunk: set(900) overflow, from set(999) overflow",
+    "crash-5-0.json shrunk: set(900) assert, from set(999) assert",
+  ]
+
+  expect report.findings.map(each => each.file) == ["crash-5-0.2.json"]
+  expect report.bugs == [FoundBug { name: "overflow", sequences: [0], file: "crash-5-0.2.json" }]
+}
+
+test "a finding keeps the name of its collected file if that's still free" {
+  report = fuzz_while_collected(none)
+  expect report.findings.map(summary)
+    == ["crash-5-0.json shrunk: set(900) overflow, from set(999) overflow"]
+  expect report.bugs == bugs_of_one_set[..1]
+  expect_saved(report.findings)
+}
