@@ -1208,3 +1208,56 @@ test "a finding keeps the name of its collected file if that's still free" {
   expect report.bugs == bugs_of_one_set[..1]
   expect_saved(report.findings)
 }
+
+// As one of a campaign's runs is opened, someone else does this to the file with this number.
+data Meddling { run: RunOfOneSet, number: FileNumber, deed: Deed }
+type RunOfOneSet = Int where 0 <= it < 55
+type FileNumber = Int where 1 <= it <= 5
+type Deed = collect | replace | annotate
+
+const others_text = "by someone else"
+
+fn Meddling.file(self) -> Text {
+  "crash-5-0{if @number == 1 { "" } else { ".{@number}" }}.json"
+}
+
+fn open_after(meddlings: [Meddling]) -> FakeSession {
+  folder = grants.fake_folder()
+  for due in meddlings.filter(each => each.run == FakeTarget.runs.size) {
+    match due.deed {
+      :collect => if folder.readable.exists(due.file()) { folder.remove(due.file()) }
+      :replace => folder.save(due.file(), others_text)
+      :annotate => folder.append(due.file(), others_text)
+    }
+  }
+
+  FakeTarget.open()
+}
+
+test "whatever others do in the folder, nothing of theirs is written over, and no finding is lost" (
+  meddlings: List<Meddling>,
+) {
+  FakeTarget.bugs = three_bugs()
+  Report { findings, bugs, .. } = runs.keeping(() => {
+    transport = Transport { ..fake_transport(), open: () => open_after(meddlings) }
+    Fuzzer { protocol: set_protocol, transport }.run(one_set, grants.fake_folder(), expect_ok)
+  })
+
+  folder = grants.fake_folder()
+  last_deeds = Map.of(meddlings.sorted_by(each => each.run), each => (each.file(), each.deed))
+  for file, deed in last_deeds {
+    if deed != :collect { expect folder.readable.read(file).ends_with(others_text) }
+  }
+
+  expect findings.map(each => "{each.status.name} {outline(each.messages)}")
+    == ["shrunk set(900)", "shrunk set(400)", "shrunk set(100)"]
+  expect bugs.map(bug => bug.file) == findings.map(each => each.file)
+
+  // Each finding is saved for the last time before this run, and only a later deed can undo that.
+  for at, next_run in [18, 34, 55] {
+    file = findings[at].file
+    if meddlings.any(each => each.file() == file and each.run >= next_run) { continue }
+    expect Finding { ..json.decode_strict<Finding>(folder.readable.read(file)), file }
+      == findings[at]
+  }
+}
