@@ -115,7 +115,7 @@ spec fn is_settled(findings: [Finding], bug: Text) -> Bool {
   }
 }
 
-// The finding's shrinking has ended, and its file has been replaced with it.
+// The finding's shrinking has ended, and it has been saved again.
 spec fn is_finished(finding: Finding) -> Bool {
   finding.status is not (:unfinished | :met_while_shrinking)
     and any save_again(saved) returned _ { identical(saved, finding) }
@@ -126,7 +126,7 @@ spec fn is_in_its_file(finding: Finding) -> Bool {
   if finding.status is :met_while_shrinking {
     any save_new(saved) returned _ { identical(saved, finding) }
   } else {
-    finding.status is not :unfinished and save_again(finding) returned _
+    is_finished(finding)
   }
 }
 
@@ -146,9 +146,20 @@ spec fn has_kept_track(earlier: CrashLog, now: CrashLog, findings: [Finding]) ->
     and every bug in now.settled { earlier.settled.has(bug) or is_settled(findings, bug) }
 }
 
-// They only differ in how far shrinking has got.
+// They only differ in how far shrinking has got, and in their file.
 spec fn is_same_crash(a: Finding, b: Finding) -> Bool {
-  identical(a, Finding { ..b, status: a.status, messages: a.messages, detail: a.detail })
+  identical(a, Finding {
+    ..b,
+    status: a.status,
+    messages: a.messages,
+    detail: a.detail,
+    file: a.file,
+  })
+}
+
+// The finding is about to take the place of one with the same crash, in that one's file.
+spec fn may_replace(finding: Finding, replaced: Finding) -> Bool {
+  is_same_crash(replaced, finding) and finding.file == replaced.file
 }
 
 // The only run so far has crashed the target with one of these bugs.
@@ -200,7 +211,7 @@ pub fn run_plan<Session: Owned, Reply: Owned>(
         }
     }
 
-    fuzzed = fuzz_sequence(edit bench, plan, index, folder, check, name_bug) catch OutOfRuns(_) {
+    fuzzed = fuzz_sequence(edit bench, plan, index, check, name_bug) catch OutOfRuns(_) {
       sequences_left_out = plan.sequences - index
       break
     }
@@ -220,7 +231,6 @@ fn fuzz_sequence<Session: Owned, Reply: Owned>(
   edit bench: Bench<Session, Reply>,
   plan: Plan,
   index: Size,
-  folder: grants.Writable,
   check: fn(Step, Reply) -> Verdict,
   name_bug: fn(Text) -> Text,
 ) -> Fuzzed {
@@ -278,8 +288,8 @@ fn fuzz_sequence<Session: Owned, Reply: Owned>(
   }
 
   // It only replaces a file that it made for the same finding, and keeps the bug and the original.
-  claim before save_again(finding) {
-    any save_new(saved) returned _ { is_same_crash(saved, finding) }
+  claim before save_again(finding, replaced) {
+    may_replace(finding, replaced) and any save_new(saved) returned _ { identical(saved, replaced) }
   }
 
   steps = walk(bench.protocol, plan.seed, index, plan.length)
@@ -295,14 +305,13 @@ fn fuzz_sequence<Session: Owned, Reply: Owned>(
   prove was_logged(own)
   prove deliver.calls.size == 1 and bench.runs_left == plan.shrink_runs
   prove carries(planned[..own.original.size], own.original)
-  Fuzzed { bug: crash.bug, findings: shrink_findings(edit bench, folder, check, name_bug) }
+  Fuzzed { bug: crash.bug, findings: shrink_findings(edit bench, check, name_bug) }
 }
 
 // Shrinks the sequence's own finding, which is the only one in the log so far, and then those of
 // the bugs that it meets. It saves each as it ends, and returns them all.
 fn shrink_findings<Session: Owned, Reply: Owned>(
   edit bench: Bench<Session, Reply>,
-  folder: grants.Writable,
   check: fn(Step, Reply) -> Verdict,
   name_bug: fn(Text) -> Text,
 ) -> List<Finding> {
@@ -311,9 +320,13 @@ fn shrink_findings<Session: Owned, Reply: Owned>(
   spec earlier = old bench.crashes
   spec own = earlier.findings[0]
   claim before deliver(protocol: followed) { (old bench).may_send(followed) }
-  claim before save_new(finding) { is_truthful(finding) }
+  claim before save_new(finding) { is_truthful(finding) or is_own_or_met(finding, own) }
   claim deliver.calls.size <= old bench.runs_left
   claim before save_again(finding) { is_own_or_met(finding, own) }
+  claim before save_again(finding, replaced) {
+    may_replace(finding, replaced) and (identical(replaced, own) or was_logged(replaced))
+  }
+
   claim save_new failed _ or has_saved_each_crash(earlier.bugs)
   claim if succeeds {
     deliver never failed and has_kept_track(earlier, bench.crashes, result)
@@ -348,9 +361,13 @@ fn shrink_findings<Session: Owned, Reply: Owned>(
     is_own = findings.is_empty()
     prove if is_own { identical(finding, own) } else { was_logged(finding) }
     if is_own or (bench.runs_left > 0 and not bench.crashes.possible_flukes.has(finding.bug)) {
+      first_saved = copy finding
       shrink_finding(edit bench, edit finding, check, name_bug)
       prove is_own_or_met(finding, own)
-      if finding.status is not :met_while_shrinking { save_again(finding, folder) }
+      if finding.status is not :met_while_shrinking {
+        bench.crashes.update(edit finding, first_saved)
+      }
+
       if finding.status.settles_bug() { bench.crashes.settle(finding.bug) }
     }
 
@@ -371,7 +388,7 @@ fn shrink_finding<Session: Owned, Reply: Owned>(
   name_bug: fn(Text) -> Text,
 ) {
   proved require is_whole(finding)
-  claim is_same_crash(finding, old finding)
+  claim may_replace(finding, old finding)
   claim if succeeds {
     deliver never failed
       and has_logged(old bench.crashes, bench.crashes)

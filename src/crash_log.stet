@@ -1,7 +1,7 @@
 // Decides which of a campaign's crashes get a finding, and saves each of those as it happens.
 
 import grants
-import ./findings { Finding, save_new }
+import ./findings { Finding, save_again, save_new }
 import ./paths { Message, Step, carries, messages_of }
 import ./transport { deliver }
 
@@ -109,6 +109,11 @@ pub fn CrashLog.begin(edit self, seed: Int, index: Size) {
   @findings = []
   @possible_flukes.clear()
   @last_number = 0
+}
+
+// Saves a finding in place of what it was earlier, which may change its `file`.
+pub fn CrashLog.update(edit self, edit finding: Finding, earlier: Finding) {
+  @last_number = save_again(edit finding, earlier, @folder, after: @last_number)
 }
 
 pub fn CrashLog.settle(edit self, bug: Text) { @settled.add(bug) }

@@ -65,20 +65,65 @@ pub fn save_new(edit finding: Finding, folder: grants.Writable, after: Size = 0)
   }
 }
 
-pub fn save_again(finding: Finding, folder: grants.Writable) {
-  claim never uses files except [grants.Writable.save]
-  claim before grants.Writable.save(_, name, data) { is_file_of(finding, name, data) }
-  claim if succeeds { grants.Writable.save returned _ }
+// Saves a finding in place of `earlier`, which is how it was first saved. If someone else has put
+// something under that name since, the finding takes a new one, as in `save_new`. It returns that
+// name's number, or else `after`.
+pub fn save_again(
+  edit finding: Finding,
+  earlier: Finding,
+  folder: grants.Writable,
+  after: Size,
+) -> Size {
+  claim identical(finding, Finding { ..old finding, file: finding.file })
+  claim never uses files except [files.read, grants.Writable.save, grants.Writable.save_new]
+  claim before grants.Writable.save_new(_, name, data) {
+    is_file_of(Finding { ..old finding, file: name }, name, data)
+  }
+
+  // It only writes over a file that it has just seen to hold what it saved there.
+  claim before grants.Writable.save(_, name, data) {
+    is_file_of(old finding, name, data)
+      and last grants.Readable.read(_, name) returned held
+      and held == contents(earlier).bytes
+  }
+
+  claim if succeeds {
+    (any grants.Writable.save(_, name, data) returned _ { is_file_of(finding, name, data) })
+      or any grants.Writable.save_new(_, name, data) returned _ { is_file_of(finding, name, data) }
+  }
 
   loop {
-    // Another fuzzer may be trying this name, and will let go of it on finding that it's taken.
-    folder.save(finding.file, contents(finding)) catch io.Error { reason: :busy, .. } {
+    {
+      match look_at(finding.file, contents(earlier), folder) {
+        :unchanged => folder.save(finding.file, contents(finding))
+        :missing => folder.save_new(finding.file, contents(finding))
+        :taken => break
+      }
+    } catch e {
+      if e.reason is :exists { break }
+      if e.reason is not :busy { fail e }
+
+      // Another fuzzer is trying this name, and will let go of it if it finds that it's taken.
       _ = tasks.sleep(10ms)  // If this is canceled, the next save fails and says so.
       continue
     }
 
-    return
+    return after
   }
+
+  save_new(edit finding, folder, after)
+}
+
+// What has become of a file since it was saved.
+type Fate = unchanged | missing | taken
+
+// What can't be read may be someone else's, such as a folder or another user's finding.
+fn look_at(file: Str, saved: Str, folder: grants.Writable) -> Fate {
+  held = folder.readable.read(file, max_bytes: saved.size) catch e {
+    return if e.reason is :missing { :missing } else { :taken }
+  }
+
+  if held == saved.bytes { :unchanged } else { :taken }
 }
 
 spec fn is_file_of(finding: Finding, name: Str, data: [u8]) -> Bool {

@@ -33,9 +33,9 @@ test "each part of any finding is in its file" (finding: Finding) {
 test "a finding only ever replaces its own file" {
   var first = found("first"), second = found("second")
   _ = save_new(edit first, grants.fake_folder())
-  _ = save_new(edit second, grants.fake_folder())
-  second.status = :shrunk
-  save_again(second, grants.fake_folder())
+  number = save_new(edit second, grants.fake_folder())
+  var finished = Finding { ..second, status: :shrunk }
+  _ = save_again(edit finished, second, grants.fake_folder(), after: number)
   expect saved("crash--7-3.json") == found("first")
   expect saved("crash--7-3.2.json") == Finding { ..found("second"), status: :shrunk }
 }
@@ -45,12 +45,55 @@ test "saves that overlap in any way each get a file of their own" {
   findings = tasks.map_index(3, turn => {
     _ = tasks.sleep(gap * turn)
     var finding = found("{turn}")
-    _ = save_new(edit finding, grants.fake_folder())
-    save_again(finding, grants.fake_folder())
+    number = save_new(edit finding, grants.fake_folder())
+    expect save_again(edit finding, copy finding, grants.fake_folder(), after: number) == number
     finding
   })
 
   for turn, finding in findings { expect saved(finding.file) == found("{turn}") }
+}
+
+test "however a finished finding's save overlaps a collector and another fuzzer, both are kept" {
+  folder = grants.fake_folder()
+  var first = found("first")
+  number = save_new(edit first, folder)
+  lead = 500us * each(-60..60)
+  (finished, other) = tasks.all(
+    () => {
+      _ = tasks.sleep(1s)
+      var finding = Finding { ..first, status: :shrunk }
+      _ = save_again(edit finding, first, folder, after: number)
+      finding
+    },
+    () => {
+      _ = tasks.sleep(1s - lead)
+      folder.rename(first.file, "collected", durable: false)
+      var finding = found("other")
+      _ = save_new(edit finding, folder)
+      finding
+    },
+  )
+
+  expect saved(other.file) == found("other")
+  expect ["collected", finished.file].any(
+    file => Finding { ..saved(file), file: finished.file } == finished
+  )
+}
+
+test "what can't be read is left alone, and the finding takes the next free name" {
+  folder = grants.fake_folder()
+  var first = found("first")
+  _ = save_new(edit first, folder)
+  if each(false, true) {
+    Disk.denied = [first.file]
+  } else {
+    folder.remove(first.file)
+    folder.make_folders(first.file)
+  }
+
+  var finished = Finding { ..first, status: :shrunk }
+  expect save_again(edit finished, first, folder, after: 4) == 5
+  expect finished.file == "crash--7-3.5.json" and saved(finished.file).status == :shrunk
 }
 
 test "a file from before bugs had names still reads, with an empty bug" {
