@@ -1261,3 +1261,64 @@ test "whatever others do in the folder, nothing of theirs is written over, and n
       == findings[at]
   }
 }
+
+// Cancels the fuzzer this long after the target has been sent the one message of this run. Each
+// `open` takes a second, and a save some milliseconds.
+fn expect_cancel_after(run: Size, delay: Duration, plan: Plan = one_set) {
+  FakeTarget.bugs = three_bugs()[..2].list()
+  runs.keeping(() => {
+    fuzzer = Fuzzer { protocol: set_protocol, transport: timed_transport() }
+    expect tasks.cancel_when(
+      () => fuzzer.run(plan, grants.fake_folder(), expect_ok),
+      () => {
+        while FakeTarget.runs.get(run)?.size != 1 { _ = tasks.sleep(1ms) }
+        _ = tasks.sleep(delay)
+      },
+    ) fails io.Error { reason: :canceled, .. }
+  })
+}
+
+fn saved_statuses() -> List<Text> {
+  saved_findings().map(each => "{each.file} {each.status.name} {outline(each.messages)}").sorted()
+}
+
+test "a crash is interrupted if a cancel comes while it's being saved, even with no run to follow" {
+  expect_cancel_after(run: 0, delay: 0s, Plan { ..one_set, shrink_runs: each(2000, 0) })
+  expect saved_statuses() == ["crash-5-0.json interrupted set(999)"]
+}
+
+test "a crash stays unfinished if a cancel comes during the next open" {
+  expect_cancel_after(run: 0, delay: 500ms)
+  expect saved_statuses() == ["crash-5-0.json unfinished set(999)"]
+}
+
+test "a cancel that comes while a met crash is being saved interrupts only that one" {
+  expect_cancel_after(run: 3, delay: 0s)
+  expect saved_statuses()
+    == ["crash-5-0.2.json interrupted set(500)", "crash-5-0.json unfinished set(999)"]
+}
+
+fn replay_set(v: Int) -> Run {
+  FakeTarget.bugs = three_bugs()[..2].list()
+  runs.keeping(() => {
+    fuzzer = Fuzzer { protocol: set_protocol, transport: fake_transport() }
+    fuzzer.replay([Message { kind: "set", fields: Map.of_pairs([("v", v)]) }], expect_ok)
+  })
+}
+
+test "a replay doesn't report a crash that a cancel follows within 50 ms" {
+  delay = each(1ms, 20ms, 49ms)
+  expect tasks.cancel_when(() => replay_set(999), () => { _ = tasks.sleep(delay) }) fails io.Error {
+    reason: :canceled,
+    ..,
+  }
+
+  expect run_sizes() == [1]
+}
+
+test "a replay waits 50 ms after a crash, and otherwise not at all" {
+  (v, detail, wait) = each<(Int, Text?, Duration)>((999, "overflow", 50ms), (0, none, 0s))
+  start = Clock.monotonic()
+  expect replay_set(v).crash?.detail == detail
+  expect (Clock.monotonic() - start).round_down(1ms) == wait
+}
