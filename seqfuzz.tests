@@ -1322,3 +1322,38 @@ test "a replay waits 50 ms after a crash, and otherwise not at all" {
   expect replay_set(v).crash?.detail == detail
   expect (Clock.monotonic() - start).round_down(1ms) == wait
 }
+
+fn send_until_killed(edit session: FakeSession, message: Message, last_run: Size) -> Outcome<Text> {
+  outcome = FakeTarget.send(edit session, message)
+  if FakeTarget.runs.size > last_run { :crash("killed") } else { outcome }
+}
+
+test "in whichever run a signal kills the target just before its cancel, only that crash is marked" {
+  FakeTarget.bugs = three_bugs()
+  last_run = Size(each(0..55))
+
+  // These are the findings that owe nothing to that run.
+  FakeTarget.fault = Fault { run: last_run, at: none, failure: :error(error.unavailable("down")) }
+  expect fuzz(one_set, set_protocol) fails error.Error { status: 503, .. }
+  real_findings = saved_findings()
+
+  start_afresh()
+  runs.keeping(() => {
+    transport = Transport {
+      ..fake_transport(),
+      send: (edit session, message) => send_until_killed(edit session, message, last_run),
+    }
+
+    fuzzer = Fuzzer { protocol: set_protocol, transport }
+    expect tasks.cancel_when(
+      () => fuzzer.run(one_set, grants.fake_folder(), expect_ok),
+      () => {
+        while FakeTarget.runs.size <= last_run { _ = tasks.sleep(1ms) }
+      },
+    ) fails io.Error { reason: :canceled, .. }
+  })
+
+  expect saved_findings().filter(each => each.bug != "killed") == real_findings
+  [marked] = saved_findings().filter(each => each.bug == "killed") else panic("it's saved once")
+  expect marked.status.name == "interrupted" and marked.messages == FakeTarget.runs[last_run]
+}
