@@ -16,6 +16,7 @@ None.
 10. No run begins once my plan's time limit has passed.
 11. Until then, my target is sent just what it would be sent with no time limit.
 12. A finding that someone else saved is never written over.
+13. A crash that comes just before a cancel is never lost, and its file says when the cancel may have caused it.
 
 ## Other rules
 - A transport has `open` as well as `send`, since a rerun means nothing on a target that's crashed or halfway through a session.
@@ -34,6 +35,6 @@ None.
 - Fields with the same name share their earlier values, even across kinds of message, so that a later message often repeats an id.
 - The fuzzer goes on after a crash. Only its own campaign's findings make a crash a repeat, and not those that are already in the folder.
 - If a finding's name is taken, it gets `crash-SEED-INDEX.2.json`, and so on. A crash that's met while shrinking takes the next free number above that of its sequence's last finding, even if an earlier file has been deleted. So does a finding that's saved again, if its file is there and doesn't hold the very bytes that this fuzzer saved. One that can't be read counts as someone else's.
-- Once the task is canceled or past its deadline, the transport isn't called again, and the fuzzer or the replay fails with `canceled`. A crash or a reply that the transport reports after that moment isn't believed, since an interrupted wait looks like silence. A crash from before then is still saved, which can hold up the cancel for up to 5 s.
+- Once the task is canceled or past its deadline, the transport isn't called again, and the fuzzer or the replay fails with `canceled`. A crash or a reply that the transport reports after that moment isn't believed, since an interrupted wait looks like silence. A crash from before then is still saved, which can hold up the cancel for up to 5 s. A deadline makes a finding `interrupted` just as a cancel does.
 - Bad replies include those seen while shrinking. They aren't shrunk or saved.
 - Fields are simplified one at a time, so two that have to be equal keep the value that they had.

@@ -131,7 +131,8 @@ pub fn Fuzzer.run(
 // With no other naming, each detail is a bug of its own.
 pub fn whole_detail(detail: Text) -> Text { detail }
 
-// Sends these messages once. If they aren't a legal path, it fails without sending any.
+// Sends these messages once. If they aren't a legal path, it fails without sending any. After a
+// crash it waits 50 ms, and fails if the task is canceled by then.
 pub fn Fuzzer.replay(self, messages: [Message], check: readonly fn(Step, Reply) -> Verdict) -> Run
     fails IllegalMessage | error.Error | io.Error uses tasks {
   claim before transport.deliver(protocol: followed) { identical(followed, @protocol) }
@@ -145,5 +146,13 @@ pub fn Fuzzer.replay(self, messages: [Message], check: readonly fn(Step, Reply) 
 
   steps = paths.trace_path(@protocol, messages)
   _ = tasks.yield_now()  // This lets another task's cancel arrive, which `deliver` then fails at.
-  transport.deliver(@transport, @protocol, steps, check)
+  run = transport.deliver(@transport, @protocol, steps, check)
+
+  // A signal such as Ctrl-C may have killed the target, and not have reached this task yet.
+  if run.crash is not none {
+    _ = tasks.sleep(50ms)
+    transport.stop_if_canceled()
+  }
+
+  run
 }

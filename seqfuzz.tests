@@ -960,13 +960,13 @@ fn expect_cancel_once(is_due: concurrent fn() -> Bool) {
 test "a crash isn't lost to a cancel that can only arrive after it" {
   start = Clock.monotonic()
   expect_cancel_once(() => Clock.monotonic() - start >= 50ms)
-  expect saved_findings().map(brief) == [("crash-1-0.json", "unfinished", 1, "boom")]
+  expect saved_findings().map(brief) == [("crash-1-0.json", "interrupted", 1, "boom")]
 }
 
 test "a crash that's met while shrinking isn't lost to such a cancel either" {
   expect_cancel_once(() => FakeTarget.runs.get(1)?.size == 1)
   expect saved_findings().map(brief).sorted() == [
-    ("crash-1-0.2.json", "met_while_shrinking", 1, "boom 2"),
+    ("crash-1-0.2.json", "interrupted", 1, "boom 2"),
     ("crash-1-0.json", "unfinished", 1, "boom"),
   ]
 }
@@ -1298,6 +1298,28 @@ test "a cancel that comes while a met crash is being saved interrupts only that 
     == ["crash-5-0.2.json interrupted set(500)", "crash-5-0.json unfinished set(999)"]
 }
 
+test "a deadline interrupts a crash as a cancel does" {
+  FakeTarget.bugs = three_bugs()
+  start = Clock.monotonic()
+  runs.keeping(() => {
+    transport = Transport {
+      ..fake_transport(),
+      open: () => {
+        _ = tasks.sleep(start + 999ms - Clock.monotonic())
+        FakeTarget.open()
+      },
+    }
+
+    fuzzer = Fuzzer { protocol: set_protocol, transport }
+    expect tasks.limit_waits(
+      1s,
+      () => fuzzer.run(one_set, grants.fake_folder(), expect_ok),
+    ) fails io.Error { reason: :canceled, .. }
+  })
+
+  expect saved_statuses() == ["crash-5-0.json interrupted set(999)"]
+}
+
 fn replay_set(v: Int) -> Run {
   FakeTarget.bugs = three_bugs()[..2].list()
   runs.keeping(() => {
@@ -1355,5 +1377,5 @@ test "in whichever run a signal kills the target just before its cancel, only th
 
   expect saved_findings().filter(each => each.bug != "killed") == real_findings
   [marked] = saved_findings().filter(each => each.bug == "killed") else panic("it's saved once")
-  expect marked.status.name == "interrupted" and marked.messages == FakeTarget.runs[last_run]
+  expect marked.status == :interrupted and marked.messages == FakeTarget.runs[last_run]
 }

@@ -61,7 +61,7 @@ spec fn has_true_status(finding: Finding) -> Bool {
     :shrunk => crashed_when_rerun(finding.messages, finding.bug)
     :not_reproduced => is_whole(finding) and was_not_confirmed(finding.original, finding.bug)
     :out_of_runs => is_whole(finding) or crashed_when_rerun(finding.messages, finding.bug)
-    :unfinished | :met_while_shrinking => is_whole(finding)
+    :unfinished | :met_while_shrinking | :interrupted => is_whole(finding)
   }
 }
 
@@ -117,7 +117,7 @@ spec fn is_settled(findings: [Finding], bug: Text) -> Bool {
 
 // The finding's shrinking has ended, and it has been saved again.
 spec fn is_finished(finding: Finding) -> Bool {
-  finding.status is not (:unfinished | :met_while_shrinking)
+  finding.status is (:shrunk | :out_of_runs | :not_reproduced)
     and any save_again(saved) returned _ { identical(saved, finding) }
 }
 
@@ -392,7 +392,7 @@ fn shrink_finding<Session: Owned, Reply: Owned>(
   claim if succeeds {
     deliver never failed
       and has_logged(old bench.crashes, bench.crashes)
-      and finding.status is not :unfinished
+      and finding.status is not (:unfinished | :interrupted)
       and is_truthful_beyond_original(finding)
   }
 

@@ -3,7 +3,7 @@
 import grants
 import ./findings { Finding, save_again, save_new }
 import ./paths { Message, Step, carries, messages_of }
-import ./transport { deliver }
+import ./transport { deliver, stop_if_canceled }
 
 // Why a run is made: it's one of the plan's sequences, a shrink candidate, or a rerun of a crash.
 pub type Purpose = planned | candidate | rerun
@@ -137,6 +137,14 @@ pub fn CrashLog.record(edit self, sent: [Step], detail: Text, bug: Text, purpose
 
   // The target may never come back from this crash, so even a cancel has to wait for the save.
   @last_number = as_cleanup(() => save_new(edit finding, @folder, after: @last_number))
+
+  // A signal such as Ctrl-C may have killed the target, and only now have reached this task.
+  stop_if_canceled() catch e {
+    var marked = Finding { ..finding, status: :interrupted }
+    as_cleanup(() => @update(edit marked, finding))
+    fail e
+  }
+
   @bugs.add(bug)
   @findings.push(finding)
   if purpose == :rerun { @possible_flukes.add(bug) }

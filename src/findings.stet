@@ -13,6 +13,8 @@ pub type Status =
   // A run that was shrinking another crash met a new bug, which hasn't been shrunk.
   | met_while_shrinking
   | out_of_runs  // Shrinking needed more runs or time than the plan allows.
+  // A cancel came so soon after the crash that it may have caused it. Only a file can say this.
+  | interrupted
 
 // The bug has had its turn at being shrunk.
 pub fn Status.settles_bug(self) -> Bool { self is (:shrunk | :out_of_runs) }
