@@ -1,6 +1,9 @@
 #!/usr/bin/env python3
 # Sends SIGINT to a fuzzer and its child target at once, as a terminal does at Ctrl-C. The target
 # never crashes, so nothing may be left that looks like a real crash.
+#
+# Run it alone, from the project's top. On an overloaded machine a signal can take longer than a
+# save to become a cancel, which is the limit that README.md gives for this rule.
 import collections, concurrent.futures, json, os, pathlib, signal, subprocess, tempfile, time
 
 TRIES = 200
@@ -30,6 +33,6 @@ def expect_only(allowed, command):
 
 with tempfile.TemporaryDirectory() as work:
     program = f"{work}/parent"
-    subprocess.run(["stet", "build", "test/programs/parent.stet", "-o", program], check=True)
+    subprocess.run(["stet", "build", "slow/parent.stet", "-o", program], check=True)
     expect_only({("canceled",), ("canceled", "interrupted")}, [program])
     expect_only({("canceled",)}, [program, "replay"])

@@ -1,5 +1,5 @@
 // Fuzzes a target that's its child, in its own process group, until it's sent SIGINT. The target
-// never crashes. test/ctrl_c.py runs this.
+// never crashes. slow/ctrl_c.py runs this.
 
 import exec { Exec }
 import grants
