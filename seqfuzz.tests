@@ -1379,3 +1379,49 @@ test "in whichever run a signal kills the target just before its cancel, only th
   [marked] = saved_findings().filter(each => each.bug == "killed") else panic("it's saved once")
   expect marked.status == :interrupted and marked.messages == FakeTarget.runs[last_run]
 }
+
+// Eight steps lead from s0 to s8, and each state also allows a reset and two queries.
+fn handshake() -> Protocol {
+  var transitions = List<Transition>()
+  for state in 0..=8 {
+    (from, next) = ("s{state}", state + 1)
+    if next <= 8 {
+      transitions.push(Transition { from, kind: "step{next}", to: "s{next}" })
+    }
+
+    transitions.push(Transition { from, kind: "reset", to: "s0" })
+    for kind in ["query1", "query2"] { transitions.push(Transition { from, kind, to: from }) }
+  }
+
+  kinds = Set.of(transitions.map(each => each.kind)).map(name => Kind { name })
+  Protocol.new(List.filled_by(9, state => "s{state}"), "s0", kinds, transitions)
+}
+
+const last_step = Bug { detail: "boom", triggers: [Trigger { kind: "step8" }] }
+
+fn unsent_in(report: Report) -> Text {
+  report.unsent.map(each => "{each.from} {each.kind}").join(", ")
+}
+
+test "a pass says which transitions were never sent" {
+  FakeTarget.bugs = [last_step]
+  report = fuzz(Plan { seed: 1 }, handshake())
+  expect report.findings.is_empty()
+  expect unsent_in(report) == "s7 step8, s7 reset, s7 query1, s8 reset, s8 query1, s8 query2"
+}
+
+test "a message that crashed the target was sent, and those after it weren't" {
+  FakeTarget.bugs = [last_step]
+  report = fuzz(Plan { seed: 1, length: 1000 }, handshake())
+  expect saved_statuses()
+    == ["crash-1-13.json shrunk step1 step2 step3 step4 step5 step6 step7 step8"]
+  expect_saved(report.findings)
+  expect unsent_in(report) == "s8 reset, s8 query1, s8 query2"
+}
+
+test "long sequences send every transition to a sound target, and none if there's no time" {
+  plan = Plan { seed: 1, length: 1000 }
+  expect fuzz(plan, handshake()).unsent.is_empty()
+  unsent = fuzz(Plan { ..plan, time_limit: 0s }, handshake()).unsent
+  expect unsent.size == 35 and unsent == handshake().transitions
+}

@@ -9,6 +9,7 @@ import ./crash_log {
 }
 import ./findings { Finding, save_again, save_new }
 import ./paths { Message, Step, carries, messages_of, trace_path }
+import ./protocol { Transition }
 import ./shrink { shrink }
 import ./transport { Verdict, deliver }
 import ./walk { walk }
@@ -35,6 +36,7 @@ pub data Report {
   bad_replies: List<BadReply>,
   bugs: List<FoundBug> = [],
   sequences_left_out: Size = 0,  // How many, at the plan's end, weren't sent since the time was up.
+  unsent: List<Transition> = [],  // Those that no run sent, in the order declared.
 }
 
 // What came of one of the plan's sequences. It has a bug if it crashed the target.
