@@ -4,7 +4,7 @@ import sim
 import system { FakeDisk }
 import tasks
 import ./src/model { Model, Script, before_at }
-import ./src/samples { file_server, login, obeys, outline, plain, write, Few, Sketch }
+import ./src/samples { file_server, login, obeys, outline, plain, untaken, write, Few, Sketch }
 
 with seqfuzz
 with Fs, Disk, FileInfo, FileControl = FakeDisk.new()
@@ -1424,4 +1424,31 @@ test "long sequences send every transition to a sound target, and none if there'
   expect fuzz(plan, handshake()).unsent.is_empty()
   unsent = fuzz(Plan { ..plan, time_limit: 0s }, handshake()).unsent
   expect unsent.size == 35 and unsent == handshake().transitions
+}
+
+test "for any protocol, crashes and limits, a transition is unsent just when no run sent it" (
+  sketch: Sketch,
+  seed: Int,
+  draws: Draws,
+  shrink_runs: FewRuns,
+  seconds: FewRuns?,
+) {
+  protocol = sketch.protocol()
+  time_limit = seconds.map(count => count * 1s)
+  plan = Plan { seed, sequences: 2, length: 4, shrink_runs, time_limit }
+  report = report_by_script(plan, protocol, script_of(draws))
+  expect report.unsent == untaken(protocol, FakeTarget.runs)
+}
+
+test "a transition that only shrinking sent isn't unsent" {
+  FakeTarget.bugs = [Bug { detail: "boom", triggers: [Trigger { kind: "query2" }] }]
+  var sent_by_shrinking = 0
+  for seed in 0..20 {
+    start_afresh()
+    unsent = fuzz(Plan { seed, sequences: 1 }, handshake()).unsent
+    expect unsent == untaken(handshake(), FakeTarget.runs)
+    sent_by_shrinking += untaken(handshake(), FakeTarget.runs[..1]).size - unsent.size
+  }
+
+  expect sent_by_shrinking > 0
 }

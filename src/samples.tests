@@ -97,3 +97,20 @@ pub fn obeys(protocol: Protocol, messages: [Message]) -> Bool {
 
   true
 }
+
+// A plain model of a report's `unsent`, from all the runs that the target was sent.
+pub fn untaken(protocol: Protocol, runs: [List<Message>]) -> List<Transition> {
+  var left = protocol.transitions
+  for run in runs {
+    var state = protocol.start
+    for message in run {
+      [taken] = protocol.transitions.filter(
+        each => each.from == state and each.kind == message.kind
+      ) else panic("the run is legal")
+      left.retain(each => each != taken)
+      state = taken.to
+    }
+  }
+
+  left
+}
