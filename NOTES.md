@@ -17,6 +17,7 @@ None.
 11. Until then, my target is sent just what it would be sent with no time limit.
 12. A finding that someone else saved is never written over.
 13. A crash that comes just before a cancel is never lost, and its file says when the cancel may have caused it.
+14. A transition is in a report's `unsent` just when no run sent it.
 
 ## Other rules
 - A transport has `open` as well as `send`, since a rerun means nothing on a target that's crashed or halfway through a session.

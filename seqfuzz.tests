@@ -1062,8 +1062,9 @@ test "a run that's under way when the time is up goes on to its end, and counts 
 }
 
 test "a campaign that had no time for any run doesn't look like one that passed" {
+  unsent = set_protocol.transitions
   expect fuzz_for(each(0s, -1s, Duration.from_seconds(Int.min_value())), eight_sets)
-    == Report { findings: [], bad_replies: [], bugs: [], sequences_left_out: 8 }
+    == Report { findings: [], bad_replies: [], bugs: [], sequences_left_out: 8, unsent }
   expect FakeTarget.runs.is_empty()
 }
 

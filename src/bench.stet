@@ -1,6 +1,7 @@
 // Runs sequences against the target, and keeps what has to be remembered from one run to the next.
 
 import grants
+import ./coverage { Coverage }
 import ./crash_log {
   CrashLog, NamedCrash, Purpose, bug_of, has_logged, has_saved_each_crash, is_named, is_real,
 }
@@ -24,6 +25,7 @@ pub type Bench<Session: Owned, Reply: Owned> {
   pub crashes: CrashLog,
   pub readonly runs_left: Size = 0,  // For shrinking, until the plan's next sequence.
   pub readonly bad_replies: Map<Text, BadReply> = Map(),
+  pub readonly coverage: Coverage = Coverage.new(),
 }
 
 // A run is needed, but the time is up, or it's for shrinking and that has none left.
@@ -127,6 +129,7 @@ pub fn Bench.run(
 
   @admit_run(purpose)
   run = deliver(@transport, @protocol, steps, check)
+  @coverage.add(if run.crash is some(crash) { steps[..crash.at + 1] } else { steps })
   @keep_bad_replies(steps, run.rejections)
   crash = try run.crash
   bug = bug_of(crash.detail, name_bug)

@@ -223,7 +223,8 @@ pub fn run_plan<Session: Owned, Reply: Owned>(
   }
 
   bugs = list_bugs(findings, crashes)
-  Report { findings, bad_replies: bench.bad_replies.values(), bugs, sequences_left_out }
+  unsent = bench.coverage.unsent(bench.protocol)
+  Report { findings, bad_replies: bench.bad_replies.values(), bugs, sequences_left_out, unsent }
 }
 
 // Sends one of the plan's sequences. If that crashes the target with a bug that isn't settled, it's

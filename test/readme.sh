@@ -21,6 +21,12 @@ grep 'shrunk: .*toggle.*dim.*201.*toggle' printed
 grep '^watchdog reset: sequences \[[0-9]*, ' printed
 test "$(ls crashes | wc -l)" -eq 1
 
+# With one message in each sequence, it says what it never tried.
+sed 's/sequences: 10/length: 1/' src/main.stet > src/short.stet
+stet run src/short.stet > printed
+printf 'never sent: %s in on\n' dim toggle | diff - printed
+rm src/short.stet
+
 awk 'NR == 1 { print "import io" } { print } /^fn send/ { print "  io.save(\"sent\", message.kind)" }' \
   src/main.stet > logging
 mv logging src/main.stet
