@@ -1453,3 +1453,45 @@ test "a transition that only shrinking sent isn't unsent" {
 
   expect sent_by_shrinking > 0
 }
+
+// The first run and its rerun crash at their 200th message. Each candidate crashes at its 70th with
+// a new bug, whose detail is how many bytes have been allocated so far.
+fn send_and_meter(edit session: FakeSession, message: Message) -> Outcome<Text> {
+  reply = FakeTarget.send(edit session, message)
+  count = FakeTarget.runs[FakeTarget.runs.size - 1].size
+  if FakeTarget.runs.size > 2 and count == 70 { return :crash("{Sim.bytes_allocated()}") }
+  if count == 200 { :crash("full") } else { reply }
+}
+
+// Computing takes no time by a test's clock, so this measures it by what it allocates.
+fn bytes_after_last_run(plan: Plan, waiting_bugs: Size) -> Int {
+  start_afresh()
+  findings = runs.keeping(() => {
+    transport = Transport<FakeSession, Text> {
+      open: () => {
+        _ = tasks.sleep(1h)
+        FakeTarget.open()
+      },
+      send: send_and_meter,
+    }
+
+    Fuzzer { protocol: set_protocol, transport }.run(plan, grants.fake_folder(), expect_ok).findings
+  })
+
+  at_end = Sim.bytes_allocated()
+  expect findings.size == 1 + waiting_bugs
+  at_end - (findings[waiting_bugs].detail.to_int() else panic("the last run met a bug"))
+}
+
+test "once no run can follow, no work is done on the messages of waiting bugs or later sequences" {
+  plan = Plan { seed: 1, sequences: 1, length: 200 }
+  least = bytes_after_last_run(Plan { ..plan, time_limit: 3h }, waiting_bugs: 1)
+  (larger_plan, waiting_bugs) = each<(Plan, Size)>(
+    (Plan { ..plan, time_limit: 22h }, 20),
+    (Plan { ..plan, shrink_runs: 21 }, 20),
+    (Plan { ..plan, time_limit: 3h, sequences: 100 }, 1),
+  )
+
+  // That's room for a bug's entries in the report, but not for one copy of its messages.
+  expect bytes_after_last_run(larger_plan, waiting_bugs) - least < 4000 * waiting_bugs
+}
