@@ -97,15 +97,13 @@ pub fn Bench.new(
 
 pub fn Bench.allow_runs(edit self, count: Size) { @runs_left = count }
 
-// Fails unless a run may begin now, and counts it if it's for shrinking.
-fn Bench.admit_run(edit self, purpose: Purpose) {
-  is_for_shrinking = purpose != :planned
-  if is_for_shrinking and @runs_left == 0 { fail OutOfRuns {} }
+// Whether a run may begin now. Ask before any long work to prepare one. It fails at a cancel.
+pub fn Bench.may_run(self, purpose: Purpose) -> Bool {
+  if purpose != :planned and @runs_left == 0 { return false }
 
   // Other tasks may take any time here, so the clock is read afterward.
   stop_if_canceled()
-  if @timer.is_up() { fail OutOfRuns {} }
-  if is_for_shrinking { @runs_left -= 1 }
+  not @timer.is_up()
 }
 
 // Every run of a campaign is made here, so each keeps to the plan's limits, and a crash is recorded
@@ -127,7 +125,8 @@ pub fn Bench.run(
   claim deliver.calls.size <= 1
   claim before deliver { last Timer.is_up returned false }
 
-  @admit_run(purpose)
+  if not @may_run(purpose) { fail OutOfRuns {} }
+  if purpose != :planned { @runs_left -= 1 }
   run = deliver(@transport, @protocol, steps, check)
   @coverage.add(if run.crash is some(crash) { steps[..crash.at + 1] } else { steps })
   @keep_bad_replies(steps, run.rejections)

@@ -295,15 +295,16 @@ fn fuzz_sequence<Session: Owned, Reply: Owned>(
     may_replace(finding, replaced) and any save_new(saved) returned _ { identical(saved, replaced) }
   }
 
+  if not bench.may_run(:planned) { fail OutOfRuns {} }
   steps = walk(bench.protocol, plan.seed, index, plan.length)
   bench.crashes.begin(plan.seed, index)
   bench.allow_runs(plan.shrink_runs)
   crash = bench.run(steps, :planned, check, name_bug) else return Fuzzed { bug: none, findings: [] }
 
   // The log gives a repeat no finding.
-  if bench.crashes.findings.is_empty() { return Fuzzed { bug: crash.bug, findings: [] } }
+  if bench.crashes.waiting.is_empty() { return Fuzzed { bug: crash.bug, findings: [] } }
 
-  spec own = bench.crashes.findings[0]
+  spec own = bench.crashes.waiting.items()[0]
   prove has_crashed(planned, crash.bug)
   prove was_logged(own)
   prove deliver.calls.size == 1 and bench.runs_left == plan.shrink_runs
@@ -318,10 +319,10 @@ fn shrink_findings<Session: Owned, Reply: Owned>(
   check: fn(Step, Reply) -> Verdict,
   name_bug: fn(Text) -> Text,
 ) -> List<Finding> {
-  proved require bench.crashes.findings.size == 1
-  proved require bench.crashes.findings[0].status == :unfinished
+  proved require bench.crashes.waiting.items().size == 1
+  proved require bench.crashes.waiting.items()[0].status == :unfinished
   spec earlier = old bench.crashes
-  spec own = earlier.findings[0]
+  spec own = earlier.waiting.items()[0]
   claim before deliver(protocol: followed) { (old bench).may_send(followed) }
   claim before save_new(finding) { is_truthful(finding) or is_own_or_met(finding, own) }
   claim deliver.calls.size <= old bench.runs_left
@@ -348,22 +349,25 @@ fn shrink_findings<Session: Owned, Reply: Owned>(
   }
 
   var findings = List<Finding>()
-  while findings.size < bench.crashes.findings.size {
+  loop {
     invariant deliver never failed and bench.has_counted_runs(old bench)
     invariant has_kept_track(earlier, bench.crashes, findings)
-    invariant not bench.crashes.findings.is_empty() and identical(bench.crashes.findings[0], own)
-    invariant every at, logged in bench.crashes.findings {
-      at == 0 or (logged.status == :met_while_shrinking and was_logged(logged))
+    invariant if findings.is_empty() {
+      identical(bench.crashes.waiting.items(), earlier.waiting.items())
+    } else {
+      every logged in bench.crashes.waiting.items() {
+        logged.status == :met_while_shrinking and was_logged(logged)
+      }
     }
 
     invariant every finding in findings { is_own_or_met(finding, own) }
     invariant every finding in findings { is_in_its_file(finding) }
     invariant findings.is_empty() or (is_same_crash(own, findings[0]) and is_finished(findings[0]))
 
-    var finding = bench.crashes.findings[findings.size]
+    var finding = bench.crashes.take_next() else break
     is_own = findings.is_empty()
     prove if is_own { identical(finding, own) } else { was_logged(finding) }
-    if is_own or (bench.runs_left > 0 and not bench.crashes.possible_flukes.has(finding.bug)) {
+    if is_own or (not bench.crashes.possible_flukes.has(finding.bug) and bench.may_run(:rerun)) {
       first_saved = copy finding
       shrink_finding(edit bench, edit finding, check, name_bug)
       prove is_own_or_met(finding, own)

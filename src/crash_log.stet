@@ -18,16 +18,17 @@ pub type CrashLog {
   folder: read grants.Writable,
   pub readonly bugs: Set<Text> = Set(),     // All that the campaign has saved.
   pub readonly settled: Set<Text> = Set(),  // Those that have had their turn at being shrunk.
-  // The sequence that's being fuzzed, and its findings as they were first saved. Its own is first.
+  // The sequence that's being fuzzed, and those of its findings that haven't had their turn yet, as
+  // they were first saved. Its own is first.
   pub readonly seed: Int = 0,
   pub readonly index: Size = 0,
-  pub readonly findings: List<Finding> = [],
+  pub readonly waiting: Deque<Finding> = Deque(),
   pub readonly possible_flukes: Set<Text> = Set(),  // The bugs that were first met in a rerun.
   // The number in the last of their names. Each try at a name waits for the disk, and there may be
   // thousands, so the search for a free one goes on from here.
   last_number: Size = 0,
 }
-  claim every finding in @findings { is_whole(finding) }
+  claim every finding in @waiting.items() { is_whole(finding) }
 
 // A run sent these messages, and the target crashed at the last of them.
 pub spec fn crashed_at_end_of(messages: [Message], detail: Text) -> Bool {
@@ -88,10 +89,10 @@ pub spec fn has_logged(earlier: CrashLog, now: CrashLog) -> Bool {
   now.seed == earlier.seed
     and now.index == earlier.index
     and identical(now.settled, earlier.settled)
-    and now.findings.size >= earlier.findings.size
-    and (every at, finding in now.findings {
-      if at < earlier.findings.size {
-        identical(finding, earlier.findings[at])
+    and now.waiting.items().size >= earlier.waiting.items().size
+    and (every at, finding in now.waiting.items() {
+      if at < earlier.waiting.items().size {
+        identical(finding, earlier.waiting.items()[at])
       } else {
         finding.status == :met_while_shrinking and was_logged(finding)
       }
@@ -106,10 +107,13 @@ pub fn CrashLog.new(folder: grants.Writable) -> CrashLog { CrashLog { folder } }
 pub fn CrashLog.begin(edit self, seed: Int, index: Size) {
   @seed = seed
   @index = index
-  @findings = []
+  @waiting.clear()
   @possible_flukes.clear()
   @last_number = 0
 }
+
+// It's moved out and not copied, since thousands of long ones may be waiting when the time is up.
+pub fn CrashLog.take_next(edit self) -> Finding? { @waiting.pop_front() }
 
 // Saves a finding in place of what it was earlier, which may change its `file`.
 pub fn CrashLog.update(edit self, edit finding: Finding, earlier: Finding) {
@@ -146,6 +150,6 @@ pub fn CrashLog.record(edit self, sent: [Step], detail: Text, bug: Text, purpose
   }
 
   @bugs.add(bug)
-  @findings.push(finding)
+  @waiting.push_back(finding)
   if purpose == :rerun { @possible_flukes.add(bug) }
 }

@@ -6,7 +6,7 @@ with Fs, Disk, FileInfo, FileControl = FakeDisk.new()
 // Returns how many files it began to write.
 fn record_ping(edit log: CrashLog, detail: Text) -> Int {
   before = Disk.draft.calls.size
-  purpose: Purpose = if log.findings.is_empty() { :planned } else { :candidate }
+  purpose: Purpose = if log.waiting.is_empty() { :planned } else { :candidate }
   log.record([Step { from: "on", message: plain("ping"), to: "on" }], detail, bug: detail, purpose)
   Disk.draft.calls.size - before
 }
@@ -18,7 +18,7 @@ test "a save costs no more after many others, even where an earlier campaign lef
     log.begin(1, 0)
     costs = List.filled_by(30, address => record_ping(edit log, "fault at {address}"))
     expect costs[1] > 0 and costs[1..].all(cost => cost == costs[1])
-    expect log.findings[29].file == "crash-1-0.{30 * (campaign + 1)}.json"
+    expect log.waiting[29].file == "crash-1-0.{30 * (campaign + 1)}.json"
   }
 }
 
@@ -29,5 +29,5 @@ test "a crash doesn't take the name of the finding that's being shrunk, though t
   _ = record_ping(edit log, "overflow")
   folder.remove("crash-1-0.json")
   _ = record_ping(edit log, "stack smash")
-  expect log.findings.map(finding => finding.file) == ["crash-1-0.json", "crash-1-0.2.json"]
+  expect log.waiting.map(finding => finding.file) == ["crash-1-0.json", "crash-1-0.2.json"]
 }
