@@ -1495,3 +1495,27 @@ test "once no run can follow, no work is done on the messages of waiting bugs or
   // That's room for a bug's entries in the report, but not for one copy of its messages.
   expect bytes_after_last_run(larger_plan, waiting_bugs) - least < 4000 * waiting_bugs
 }
+
+// The target answers `quit`, and then dies.
+fn answer_and_die(edit is_alive: Bool, message: Message, probes: Bool) -> Outcome<Text> {
+  if not is_alive { return :crash("it hung up") }
+  if message.kind == "quit" { is_alive = false }
+  if probes and not is_alive { :crash("it died after its reply") } else { :reply("ok") }
+}
+
+test "a death after a run's last reply is found just if send probes the target before it returns" {
+  probes = each(false, true)
+  report = runs.keeping(() => {
+    transport = Transport<Bool, Text> {
+      open: () => true,
+      send: (edit is_alive, message) => answer_and_die(edit is_alive, message, probes),
+    }
+
+    fuzzer = Fuzzer { protocol: file_server(), transport }
+    fuzzer.run(Plan { seed: 1 }, grants.fake_folder(), expect_ok)
+  })
+
+  expect report.unsent.is_empty()
+  expect report.findings.map(each => outline(each.messages)).join(", ")
+    == if probes { "login(1) quit" } else { "" }
+}

@@ -16,6 +16,8 @@ pub data Transport<Session: Owned, Reply: Owned> {
   // run. What it returns, such as a connection, is dropped when that run ends.
   open: later fn() -> Session fails error.Error | io.Error,
 
+  // Only this can report a crash, so a death after a run's last reply is missed unless this probes
+  // the target before it returns.
   send: later fn(edit Session, Message) -> Outcome<Reply> fails error.Error | io.Error,
 }
 
