@@ -4,8 +4,9 @@ import grants
 import ./coverage { Coverage }
 import ./crash_log {
   CrashLog, NamedCrash, Purpose, bug_of, has_logged, has_saved_each_crash, is_named, is_real,
+  marks_as_interrupted,
 }
-import ./findings { save_new }
+import ./findings { save_again, save_new }
 import ./paths { Message, Step, is_legal, messages_of }
 import ./protocol { Protocol }
 import ./timer { Timer }
@@ -81,9 +82,12 @@ pub spec fn Bench.is_out_of_time(self) -> Bool {
   @timer.limit is not none and Timer.is_up returned true
 }
 
-// Each run has been paid for, from what this bench had left.
+// It's still the same bench, and each run has been paid for from what it had left.
 pub spec fn Bench.has_counted_runs(self, earlier: Bench<Session, Reply>) -> Bool {
-  deliver.calls.size <= earlier.runs_left and deliver.calls.size + @runs_left == earlier.runs_left
+  identical(@protocol, earlier.protocol)
+    and identical(@timer, earlier.timer)
+    and deliver.calls.size <= earlier.runs_left
+    and deliver.calls.size + @runs_left == earlier.runs_left
 }
 
 pub fn Bench.new(
@@ -120,6 +124,11 @@ pub fn Bench.run(
   claim if succeeds and purpose != :planned { has_logged(old @crashes, @crashes) }
   claim save_new failed _ or has_saved_each_crash(old @crashes.bugs)
   claim if purpose != :planned { @has_counted_runs(old self) }
+  claim if succeeds or fails OutOfRuns(_) { deliver never failed }
+  claim if succeeds { save_again never called }
+  claim if fails OutOfRuns(_) { deliver never called and identical(@crashes, old @crashes) }
+  claim before deliver(protocol: followed) { (old self).may_send(followed) }
+  claim before save_again(marked, logged) { marks_as_interrupted(marked, logged) }
 
   // The timer is asked afresh for each run.
   claim deliver.calls.size <= 1
@@ -183,9 +192,9 @@ pub fn Bench.reproduce(
     deliver never failed and has_logged(old @crashes, @crashes)
   }
 
-  claim identical(@protocol, old @protocol) and identical(@timer, old @timer)
   claim @has_counted_runs(old self)
   claim before save_new(finding) { finding.status == :met_while_shrinking and is_real(finding) }
+  claim before save_again(marked, logged) { marks_as_interrupted(marked, logged) }
   claim before deliver(protocol: followed) { (old self).may_send(followed) }
   claim save_new failed _ or has_saved_each_crash(old @crashes.bugs)
 

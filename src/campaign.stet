@@ -5,7 +5,7 @@ import ./bench { BadReply, Bench, OutOfRuns, Reproduced, fails_to_confirm, has_c
 import ./bug_list { FoundBug, are_distinct, list_bugs }
 import ./crash_log {
   CrashLog, NamedCrash, bug_of, crashed_at_end_of, has_lost_no_crash, has_saved_each_crash,
-  is_named, has_logged, is_saved, is_whole, was_logged,
+  is_named, has_logged, is_saved, is_whole, marks_as_interrupted, was_logged,
 }
 import ./findings { Finding, save_again, save_new }
 import ./paths { Message, Step, carries, messages_of, trace_path }
@@ -120,7 +120,7 @@ spec fn is_settled(findings: [Finding], bug: Text) -> Bool {
 // The finding's shrinking has ended, and it has been saved again.
 spec fn is_finished(finding: Finding) -> Bool {
   finding.status is (:shrunk | :out_of_runs | :not_reproduced)
-    and any save_again(saved) returned _ { identical(saved, finding) }
+    and any save_again returned saved { identical(saved, finding) }
 }
 
 // It's saved as it stands: finished, or else as it was met.
@@ -128,7 +128,7 @@ spec fn is_in_its_file(finding: Finding) -> Bool {
   if finding.status is :met_while_shrinking {
     any save_new(saved) returned _ { identical(saved, finding) }
   } else {
-    is_finished(finding)
+    finding.status is not (:unfinished | :interrupted) and save_again returned finding
   }
 }
 
@@ -138,6 +138,19 @@ spec fn is_own_or_met(finding: Finding, own: Finding) -> Bool {
   is_truthful_beyond_original(finding)
     and (is_same_crash(own, finding)
       or any save_new(saved) returned _ { is_same_crash(saved, finding) and was_logged(saved) })
+}
+
+// The sequence's own finding is first, and is finished. Each is true, and saved as it stands.
+spec fn have_had_turns(findings: [Finding], own: Finding) -> Bool {
+  (findings.is_empty() or (is_same_crash(own, findings[0]) and is_finished(findings[0])))
+    and (every finding in findings { is_own_or_met(finding, own) })
+    and every finding in findings { is_in_its_file(finding) }
+}
+
+spec fn were_met(findings: [Finding]) -> Bool {
+  every finding in findings {
+    finding.status == :met_while_shrinking and was_logged(finding)
+  }
 }
 
 // No crash has been missed, and the log has only come to know a bug that's been saved, and to call
@@ -286,8 +299,9 @@ fn fuzz_sequence<Session: Owned, Reply: Owned>(
     has_kept_track(old bench.crashes, bench.crashes, result.findings)
   }
 
-  claim if succeeds {
-    every finding in result.findings { is_in_its_file(finding) }
+  // `shrink_findings` has the claim that each of these is in its file.
+  claim if succeeds and not result.findings.is_empty() {
+    last shrink_findings returned findings and identical(findings, result.findings)
   }
 
   // It only replaces a file that it made for the same finding, and keeps the bug and the original.
@@ -304,7 +318,7 @@ fn fuzz_sequence<Session: Owned, Reply: Owned>(
   // The log gives a repeat no finding.
   if bench.crashes.waiting.is_empty() { return Fuzzed { bug: crash.bug, findings: [] } }
 
-  spec own = bench.crashes.waiting.items()[0]
+  spec own = bench.crashes.waiting[0]
   prove has_crashed(planned, crash.bug)
   prove was_logged(own)
   prove deliver.calls.size == 1 and bench.runs_left == plan.shrink_runs
@@ -319,12 +333,12 @@ fn shrink_findings<Session: Owned, Reply: Owned>(
   check: fn(Step, Reply) -> Verdict,
   name_bug: fn(Text) -> Text,
 ) -> List<Finding> {
-  proved require bench.crashes.waiting.items().size == 1
-  proved require bench.crashes.waiting.items()[0].status == :unfinished
+  proved require bench.crashes.waiting.size == 1
+  proved require bench.crashes.waiting[0].status == :unfinished
   spec earlier = old bench.crashes
-  spec own = earlier.waiting.items()[0]
+  spec own = earlier.waiting[0]
   claim before deliver(protocol: followed) { (old bench).may_send(followed) }
-  claim before save_new(finding) { is_truthful(finding) or is_own_or_met(finding, own) }
+  claim before save_new(finding) { is_truthful(finding) }
   claim deliver.calls.size <= old bench.runs_left
   claim before save_again(finding) { is_own_or_met(finding, own) }
   claim before save_again(finding, replaced) {
@@ -349,37 +363,65 @@ fn shrink_findings<Session: Owned, Reply: Owned>(
   }
 
   var findings = List<Finding>()
-  loop {
+  while not bench.crashes.waiting.is_empty() {
     invariant deliver never failed and bench.has_counted_runs(old bench)
     invariant has_kept_track(earlier, bench.crashes, findings)
+    invariant have_had_turns(findings, own)
     invariant if findings.is_empty() {
-      identical(bench.crashes.waiting.items(), earlier.waiting.items())
+      identical(bench.crashes.waiting, earlier.waiting)
     } else {
-      every logged in bench.crashes.waiting.items() {
-        logged.status == :met_while_shrinking and was_logged(logged)
-      }
+      were_met(bench.crashes.waiting)
     }
 
-    invariant every finding in findings { is_own_or_met(finding, own) }
-    invariant every finding in findings { is_in_its_file(finding) }
-    invariant findings.is_empty() or (is_same_crash(own, findings[0]) and is_finished(findings[0]))
+    // The bugs that these meet wait for the next pass.
+    batch = bench.crashes.take_waiting()
+    spec taken = batch
+    spec is_first_pass = findings.is_empty()
+    prove if is_first_pass { identical(taken, earlier.waiting) } else { were_met(taken) }
+    for at, logged in take batch {
+      invariant deliver never failed and bench.has_counted_runs(old bench)
+      invariant has_kept_track(earlier, bench.crashes, findings)
+      invariant have_had_turns(findings, own)
+      invariant were_met(bench.crashes.waiting)
+      invariant is_first_pass or were_met(taken)
+      invariant findings.is_empty() == (is_first_pass and at == 0)
 
-    var finding = bench.crashes.take_next() else break
-    is_own = findings.is_empty()
-    prove if is_own { identical(finding, own) } else { was_logged(finding) }
-    if is_own or (not bench.crashes.possible_flukes.has(finding.bug) and bench.may_run(:rerun)) {
-      first_saved = copy finding
-      shrink_finding(edit bench, edit finding, check, name_bug)
-      prove is_own_or_met(finding, own)
-      if finding.status is not :met_while_shrinking {
-        bench.crashes.update(edit finding, first_saved)
+      var finding = logged
+      is_own = findings.is_empty()
+      prove if is_own {
+        identical(finding, own)
+      } else {
+        was_logged(finding) and finding.status == :met_while_shrinking
       }
 
-      if finding.status.settles_bug() { bench.crashes.settle(finding.bug) }
-    }
+      if is_own or (not bench.crashes.possible_flukes.has(finding.bug) and bench.may_run(:rerun)) {
+        first_saved = copy finding
+        shrink_finding(edit bench, edit finding, check, name_bug)
+        prove is_own_or_met(finding, own)
+        if finding.status is not :met_while_shrinking {
+          finding = bench.crashes.update(finding, first_saved)
+        }
 
-    prove is_own_or_met(finding, own) and is_in_its_file(finding)
-    findings.push(finding)
+        if finding.status.settles_bug() { bench.crashes.settle(finding.bug) }
+      }
+
+      prove is_own_or_met(finding, own) and is_in_its_file(finding)
+      prove every bug in bench.crashes.settled {
+        earlier.settled.has(bug)
+          or is_settled(findings, bug)
+          or (finding.bug == bug and finding.status.settles_bug())
+      }
+
+      spec done = findings
+      spec latest = finding
+      findings.push(finding)
+      prove identical(findings[done.size], latest)
+      prove every bug: Text {
+        if is_settled(done, bug) { is_settled(findings, bug) }
+      }
+
+      prove if latest.status.settles_bug() { is_settled(findings, latest.bug) }
+    }
   }
 
   prove every finding in findings { is_in_its_file(finding) }
@@ -411,6 +453,7 @@ fn shrink_finding<Session: Owned, Reply: Owned>(
   claim before deliver(protocol: followed) { (old bench).may_send(followed) }
   claim save_new failed _ or has_saved_each_crash(old bench.crashes.bugs)
   claim before save_new(finding: met) { is_truthful(met) }
+  claim before save_again(marked, logged) { marks_as_interrupted(marked, logged) }
 
   steps = trace_path(bench.protocol, finding.original) catch _ {
     panic("only a legal path is ever sent")

@@ -22,13 +22,13 @@ pub type CrashLog {
   // they were first saved. Its own is first.
   pub readonly seed: Int = 0,
   pub readonly index: Size = 0,
-  pub readonly waiting: Deque<Finding> = Deque(),
+  pub readonly waiting: List<Finding> = [],
   pub readonly possible_flukes: Set<Text> = Set(),  // The bugs that were first met in a rerun.
   // The number in the last of their names. Each try at a name waits for the disk, and there may be
   // thousands, so the search for a free one goes on from here.
   last_number: Size = 0,
 }
-  claim every finding in @waiting.items() { is_whole(finding) }
+  claim every finding in @waiting { is_whole(finding) }
 
 // A run sent these messages, and the target crashed at the last of them.
 pub spec fn crashed_at_end_of(messages: [Message], detail: Text) -> Bool {
@@ -83,16 +83,20 @@ pub spec fn was_logged(finding: Finding) -> Bool {
   is_real(finding) and any save_new(saved) returned _ { identical(saved, finding) }
 }
 
+pub spec fn marks_as_interrupted(marked: Finding, logged: Finding) -> Bool {
+  was_logged(logged) and identical(marked, Finding { ..logged, status: :interrupted })
+}
+
 // Shrinking has only added to the log, crashes that really happened and were saved, and it has
 // missed none.
 pub spec fn has_logged(earlier: CrashLog, now: CrashLog) -> Bool {
   now.seed == earlier.seed
     and now.index == earlier.index
     and identical(now.settled, earlier.settled)
-    and now.waiting.items().size >= earlier.waiting.items().size
-    and (every at, finding in now.waiting.items() {
-      if at < earlier.waiting.items().size {
-        identical(finding, earlier.waiting.items()[at])
+    and now.waiting.size >= earlier.waiting.size
+    and (every at, finding in now.waiting {
+      if at < earlier.waiting.size {
+        identical(finding, earlier.waiting[at])
       } else {
         finding.status == :met_while_shrinking and was_logged(finding)
       }
@@ -107,17 +111,18 @@ pub fn CrashLog.new(folder: grants.Writable) -> CrashLog { CrashLog { folder } }
 pub fn CrashLog.begin(edit self, seed: Int, index: Size) {
   @seed = seed
   @index = index
-  @waiting.clear()
+  @waiting = []
   @possible_flukes.clear()
   @last_number = 0
 }
 
-// It's moved out and not copied, since thousands of long ones may be waiting when the time is up.
-pub fn CrashLog.take_next(edit self) -> Finding? { @waiting.pop_front() }
+// They're moved out and not copied, since thousands of long ones may be waiting when the time is
+// up.
+pub fn CrashLog.take_waiting(edit self) -> List<Finding> { replace(edit @waiting, []) }
 
-// Saves a finding in place of what it was earlier, which may change its `file`.
-pub fn CrashLog.update(edit self, edit finding: Finding, earlier: Finding) {
-  @last_number = save_again(edit finding, earlier, @folder, after: @last_number)
+// Saves a finding in place of what it was earlier, and returns it with the file that it's now in.
+pub fn CrashLog.update(edit self, take finding: Finding, earlier: Finding) -> Finding {
+  save_again(finding, earlier, @folder, edit @last_number)
 }
 
 pub fn CrashLog.settle(edit self, bug: Text) { @settled.add(bug) }
@@ -141,15 +146,23 @@ pub fn CrashLog.record(edit self, sent: [Step], detail: Text, bug: Text, purpose
 
   // The target may never come back from this crash, so even a cancel has to wait for the save.
   @last_number = as_cleanup(() => save_new(edit finding, @folder, after: @last_number))
+  mark_if_canceled(finding, @folder, edit @last_number)
+  @bugs.add(bug)
+  @waiting.push(finding)
+  if purpose == :rerun { @possible_flukes.add(bug) }
+}
 
-  // A signal such as Ctrl-C may have killed the target, and only now have reached this task.
-  stop_if_canceled() catch e {
-    var marked = Finding { ..finding, status: :interrupted }
-    as_cleanup(() => @update(edit marked, finding))
-    fail e
+// A signal such as Ctrl-C may have killed the target, and only have reached this task while the
+// crash was being saved. So at a cancel, this saves it again as `interrupted`, and fails.
+fn mark_if_canceled(finding: Finding, folder: grants.Writable, edit last_number: Size) {
+  claim if succeeds { save_again never called }
+  claim before save_again(marked, replaced) {
+    identical(replaced, finding) and identical(marked, Finding { ..finding, status: :interrupted })
   }
 
-  @bugs.add(bug)
-  @waiting.push_back(finding)
-  if purpose == :rerun { @possible_flukes.add(bug) }
+  stop_if_canceled() catch e {
+    marked = Finding { ..finding, status: :interrupted }
+    _ = as_cleanup(() => save_again(marked, finding, folder, edit last_number))
+    fail e
+  }
 }

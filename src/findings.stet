@@ -51,6 +51,11 @@ pub fn save_new(edit finding: Finding, folder: grants.Writable, after: Size = 0)
     any grants.Writable.save_new(_, name, data) returned _ { is_file_of(finding, name, data) }
   }
 
+  take_free_name(edit finding, folder, after)
+}
+
+// `save_again` calls this and not `save_new`, which in claims stands for a crash's first save.
+fn take_free_name(edit finding: Finding, folder: grants.Writable, after: Size) -> Size {
   stem = "crash-{finding.seed}-{finding.index}"
   var attempt: Size = after + 1
   loop {
@@ -68,15 +73,18 @@ pub fn save_new(edit finding: Finding, folder: grants.Writable, after: Size = 0)
 }
 
 // Saves a finding in place of `earlier`, which is how it was first saved. If someone else has put
-// something under that name since, the finding takes a new one, as in `save_new`. It returns that
-// name's number, or else `after`.
+// something under that name since, it takes the next free number above `last_number`. It returns
+// the finding, with the file that it's now in.
 pub fn save_again(
-  edit finding: Finding,
+  take finding: Finding,
   earlier: Finding,
   folder: grants.Writable,
-  after: Size,
-) -> Size {
-  claim identical(finding, Finding { ..old finding, file: finding.file })
+  edit last_number: Size,
+) -> Finding {
+  claim if succeeds {
+    identical(result, Finding { ..old finding, file: result.file })
+  }
+
   claim never uses files except [files.read, grants.Writable.save, grants.Writable.save_new]
   claim before grants.Writable.save_new(_, name, data) {
     is_file_of(Finding { ..old finding, file: name }, name, data)
@@ -90,8 +98,8 @@ pub fn save_again(
   }
 
   claim if succeeds {
-    (any grants.Writable.save(_, name, data) returned _ { is_file_of(finding, name, data) })
-      or any grants.Writable.save_new(_, name, data) returned _ { is_file_of(finding, name, data) }
+    (any grants.Writable.save(_, name, data) returned _ { is_file_of(result, name, data) })
+      or any grants.Writable.save_new(_, name, data) returned _ { is_file_of(result, name, data) }
   }
 
   loop {
@@ -110,10 +118,11 @@ pub fn save_again(
       continue
     }
 
-    return after
+    return finding
   }
 
-  save_new(edit finding, folder, after)
+  last_number = take_free_name(edit finding, folder, after: last_number)
+  finding
 }
 
 // What has become of a file since it was saved.

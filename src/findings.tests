@@ -33,9 +33,8 @@ test "each part of any finding is in its file" (finding: Finding) {
 test "a finding only ever replaces its own file" {
   var first = found("first"), second = found("second")
   _ = save_new(edit first, grants.fake_folder())
-  number = save_new(edit second, grants.fake_folder())
-  var finished = Finding { ..second, status: :shrunk }
-  _ = save_again(edit finished, second, grants.fake_folder(), after: number)
+  var number = save_new(edit second, grants.fake_folder())
+  _ = save_again(Finding { ..second, status: :shrunk }, second, grants.fake_folder(), edit number)
   expect saved("crash--7-3.json") == found("first")
   expect saved("crash--7-3.2.json") == Finding { ..found("second"), status: :shrunk }
 }
@@ -45,8 +44,8 @@ test "saves that overlap in any way each get a file of their own" {
   findings = tasks.map_index(3, turn => {
     _ = tasks.sleep(gap * turn)
     var finding = found("{turn}")
-    number = save_new(edit finding, grants.fake_folder())
-    expect save_again(edit finding, copy finding, grants.fake_folder(), after: number) == number
+    var number = save_new(edit finding, grants.fake_folder())
+    expect save_again(finding, finding, grants.fake_folder(), edit number) == finding
     finding
   })
 
@@ -56,14 +55,12 @@ test "saves that overlap in any way each get a file of their own" {
 test "however a finished finding's save overlaps a collector and another fuzzer, both are kept" {
   folder = grants.fake_folder()
   var first = found("first")
-  number = save_new(edit first, folder)
+  var number = save_new(edit first, folder)
   lead = 500us * each(-60..60)
   (finished, other) = tasks.all(
     () => {
       _ = tasks.sleep(1s)
-      var finding = Finding { ..first, status: :shrunk }
-      _ = save_again(edit finding, first, folder, after: number)
-      finding
+      save_again(Finding { ..first, status: :shrunk }, first, folder, edit number)
     },
     () => {
       _ = tasks.sleep(1s - lead)
@@ -91,8 +88,9 @@ test "what can't be read is left alone, and the finding takes the next free name
     folder.make_folders(first.file)
   }
 
-  var finished = Finding { ..first, status: :shrunk }
-  expect save_again(edit finished, first, folder, after: 4) == 5
+  var last_number: Size = 4
+  finished = save_again(Finding { ..first, status: :shrunk }, first, folder, edit last_number)
+  expect last_number == 5
   expect finished.file == "crash--7-3.5.json" and saved(finished.file).status == :shrunk
 }
 

@@ -94,6 +94,7 @@ fn run_rounds<Session: Owned, Reply: Owned>(
     drop_loops(edit bench, edit best, check, name_bug)
     prove has_logged(old bench.crashes, bench.crashes)
     simplify_fields(edit bench, edit best, check, name_bug)
+    prove has_logged(old bench.crashes, bench.crashes)
     if bulk(best.steps) >= before { return }
   }
 }
