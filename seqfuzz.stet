@@ -112,6 +112,9 @@ pub fn Fuzzer.run(
   claim if succeeds { campaign.accounts_for_each_crash(result) }
   claim never uses transport.deliver except [campaign.fuzz_sequence]
 
+  // A transition is unsent just when no run sent it.
+  claim if succeeds { campaign.lists_unsent(@protocol, result) }
+
   // Nothing removes or overwrites a saved crash. The application's own code may use files of its
   // own.
   claim never uses findings.save_again except [campaign.fuzz_sequence]

@@ -82,10 +82,11 @@ pub spec fn Bench.is_out_of_time(self) -> Bool {
   @timer.limit is not none and Timer.is_up returned true
 }
 
-// It's still the same bench, and each run has been paid for from what it had left.
+// It's still the same bench, and each run has been noted, and paid for from what it had left.
 pub spec fn Bench.has_counted_runs(self, earlier: Bench<Session, Reply>) -> Bool {
   identical(@protocol, earlier.protocol)
     and identical(@timer, earlier.timer)
+    and @coverage.has_kept_up(earlier.coverage)
     and deliver.calls.size <= earlier.runs_left
     and deliver.calls.size + @runs_left == earlier.runs_left
 }
@@ -124,6 +125,7 @@ pub fn Bench.run(
   claim if succeeds and purpose != :planned { has_logged(old @crashes, @crashes) }
   claim save_new failed _ or has_saved_each_crash(old @crashes.bugs)
   claim if purpose != :planned { @has_counted_runs(old self) }
+  claim @coverage.has_kept_up(old @coverage)
   claim if succeeds or fails OutOfRuns(_) { deliver never failed }
   claim if succeeds { save_again never called }
   claim if fails OutOfRuns(_) { deliver never called and identical(@crashes, old @crashes) }

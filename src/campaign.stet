@@ -3,13 +3,14 @@
 import grants
 import ./bench { BadReply, Bench, OutOfRuns, Reproduced, fails_to_confirm, has_crashed, was_rerun }
 import ./bug_list { FoundBug, are_distinct, list_bugs }
+import ./coverage { was_sent }
 import ./crash_log {
   CrashLog, NamedCrash, bug_of, crashed_at_end_of, has_lost_no_crash, has_saved_each_crash,
   is_named, has_logged, is_saved, is_whole, marks_as_interrupted, was_logged,
 }
 import ./findings { Finding, save_again, save_new }
 import ./paths { Message, Step, carries, messages_of, trace_path }
-import ./protocol { Transition }
+import ./protocol { Protocol, Transition }
 import ./shrink { shrink }
 import ./transport { Verdict, deliver }
 import ./walk { walk }
@@ -107,6 +108,12 @@ pub spec fn accounts_for_each_crash(report: Report) -> Bool {
   }
 }
 
+pub spec fn lists_unsent(protocol: Protocol, report: Report) -> Bool {
+  every each: Transition {
+    report.unsent.has(each) == (protocol.transitions.has(each) and not was_sent(each))
+  }
+}
+
 spec fn has_finding(findings: [Finding], index: Size, bug: Text) -> Bool {
   any finding in findings { finding.index == index and finding.bug == bug }
 }
@@ -195,6 +202,7 @@ pub fn run_plan<Session: Owned, Reply: Owned>(
   name_bug: fn(Text) -> Text,
 ) -> Report {
   proved require bench.crashes.bugs.is_empty() and bench.crashes.settled.is_empty()
+  proved require every each: Transition { not bench.coverage.has(each) }
   claim if succeeds { deliver never failed }
   claim before save_new(finding) { is_truthful(finding) }
   claim before save_again(finding) { is_truthful(finding) }
@@ -205,6 +213,7 @@ pub fn run_plan<Session: Owned, Reply: Owned>(
   claim if succeeds { is_complete(plan, result) }
   claim if succeeds and result.sequences_left_out > 0 { (old bench).is_out_of_time() }
   claim if succeeds { accounts_for_each_crash(result) }
+  claim if succeeds { lists_unsent(old bench.protocol, result) }
   claim before deliver(protocol: followed) {
     identical(followed, old bench.protocol) and has_lost_no_crash()
   }
@@ -215,6 +224,7 @@ pub fn run_plan<Session: Owned, Reply: Owned>(
   var findings = List<Finding>(), crashes = Map<Size, Text>(), sequences_left_out: Size = 0
   for index in 0..plan.sequences {
     invariant has_lost_no_crash()
+    invariant bench.coverage.has_kept_up(old bench.coverage)
     invariant every bug in bench.crashes.bugs { is_saved(bug) }
     invariant every bug in bench.crashes.settled { is_settled(findings, bug) }
     invariant every earlier, _ in crashes { earlier < index }
@@ -286,6 +296,7 @@ fn fuzz_sequence<Session: Owned, Reply: Owned>(
 
   // All the runs after that first one are for shrinking.
   claim deliver.calls.size <= 1 + plan.shrink_runs
+  claim bench.coverage.has_kept_up(old bench.coverage)
 
   // Nothing more is sent until that crash has been saved, and the finished finding is saved too.
   claim before deliver { not has_seen_crash() or save_new returned _ }
@@ -301,7 +312,7 @@ fn fuzz_sequence<Session: Owned, Reply: Owned>(
 
   // `shrink_findings` has the claim that each of these is in its file.
   claim if succeeds and not result.findings.is_empty() {
-    last shrink_findings returned findings and identical(findings, result.findings)
+    any shrink_findings returned findings { identical(findings, result.findings) }
   }
 
   // It only replaces a file that it made for the same finding, and keeps the bug and the original.
@@ -339,7 +350,7 @@ fn shrink_findings<Session: Owned, Reply: Owned>(
   spec own = earlier.waiting[0]
   claim before deliver(protocol: followed) { (old bench).may_send(followed) }
   claim before save_new(finding) { is_truthful(finding) }
-  claim deliver.calls.size <= old bench.runs_left
+  claim bench.has_counted_runs(old bench)
   claim before save_again(finding) { is_own_or_met(finding, own) }
   claim before save_again(finding, replaced) {
     may_replace(finding, replaced) and (identical(replaced, own) or was_logged(replaced))
@@ -395,13 +406,9 @@ fn shrink_findings<Session: Owned, Reply: Owned>(
       }
 
       if is_own or (not bench.crashes.possible_flukes.has(finding.bug) and bench.may_run(:rerun)) {
-        first_saved = copy finding
-        shrink_finding(edit bench, edit finding, check, name_bug)
+        finding = finish_finding(edit bench, finding, check, name_bug)
         prove is_own_or_met(finding, own)
-        if finding.status is not :met_while_shrinking {
-          finding = bench.crashes.update(finding, first_saved)
-        }
-
+        prove has_kept_track(earlier, bench.crashes, findings) and were_met(bench.crashes.waiting)
         if finding.status.settles_bug() { bench.crashes.settle(finding.bug) }
       }
 
@@ -426,6 +433,49 @@ fn shrink_findings<Session: Owned, Reply: Owned>(
 
   prove every finding in findings { is_in_its_file(finding) }
   findings
+}
+
+// Shrinks a finding from the log, and saves what that comes to.
+fn finish_finding<Session: Owned, Reply: Owned>(
+  edit bench: Bench<Session, Reply>,
+  logged: Finding,
+  check: fn(Step, Reply) -> Verdict,
+  name_bug: fn(Text) -> Text,
+) -> Finding {
+  proved require is_whole(logged)
+  claim if succeeds {
+    deliver never failed and has_logged(old bench.crashes, bench.crashes)
+  }
+
+  claim if succeeds {
+    is_same_crash(logged, result) and is_truthful_beyond_original(result)
+  }
+
+  claim if succeeds {
+    if result.status is :met_while_shrinking {
+      identical(result, logged)
+    } else {
+      is_finished(result) and is_in_its_file(result)
+    }
+  }
+
+  claim bench.has_counted_runs(old bench)
+  claim before deliver(protocol: followed) { (old bench).may_send(followed) }
+  claim save_new failed _ or has_saved_each_crash(old bench.crashes.bugs)
+  claim before save_new(finding: met) { is_truthful(met) }
+  claim before save_again(finding, replaced) {
+    may_replace(finding, replaced)
+      and is_truthful_beyond_original(finding)
+      and (identical(replaced, logged) or was_logged(replaced))
+  }
+
+  var finding = copy logged
+  shrink_finding(edit bench, edit finding, check, name_bug)
+  if finding.status is :met_while_shrinking {
+    finding
+  } else {
+    bench.crashes.update(finding, logged)
+  }
 }
 
 // Shrinks a finding that has only its original so far, and gives it the status that it ends with.

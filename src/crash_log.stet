@@ -122,6 +122,15 @@ pub fn CrashLog.take_waiting(edit self) -> List<Finding> { replace(edit @waiting
 
 // Saves a finding in place of what it was earlier, and returns it with the file that it's now in.
 pub fn CrashLog.update(edit self, take finding: Finding, earlier: Finding) -> Finding {
+  claim identical(self, CrashLog { ..old self, last_number: @last_number })
+  claim if succeeds {
+    identical(result, Finding { ..old finding, file: result.file })
+  }
+
+  claim if succeeds {
+    save_again returned result and any save_again returned saved { identical(saved, result) }
+  }
+
   save_again(finding, earlier, @folder, edit @last_number)
 }
 
