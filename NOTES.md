@@ -28,6 +28,9 @@ None.
 - A finding has the detail of the rerun that confirmed it, if that crashed at its last message, and otherwise that of the crash that was rerun.
 - A met bug that's left as `met_while_shrinking` or ends as `not_reproduced` isn't taken up when shrinking meets it again, even for a later sequence. It only gets another chance if one of the plan's sequences crashes with it.
 - A crash that doesn't happen again is saved whole, as `not_reproduced`.
+- A naming or a check that panics may lose the crash in hand.
+- A transport's failure doesn't say which sequence was being sent.
+- One confirming rerun makes a flaky crash `shrunk`, so a replay of its `messages` may survive on a target that isn't mended.
 - A crash that can't be saved stops the fuzzer with the folder's failure, also when the folder was deleted during the campaign.
 - A failure, a cancel or a deadline gives no report. Only the saved findings are left, and one that was being shrunk has just its original. That holds even if the time limit has passed too.
 - A run begins when its `open` is called. A time limit of zero or less allows none, so the report has every sequence left out.

@@ -1,4 +1,5 @@
 # Reviews
+Nothing below is still open. Bugs 1 to 3 are fixed, as far as README.md says that they can be. Question 1 led to its advice on probing a target, and question 2 to the report's `unsent`. The owner settled questions 3 to 5 with no change in behavior.
 
 ## 2027-01-07, of 23f4714
 I called the package from a project that had added it, with a real clock and disk. These all went as they should:
