@@ -1519,3 +1519,97 @@ test "a death after a run's last reply is found just if send probes the target b
   expect report.findings.map(each => outline(each.messages)).join(", ")
     == if probes { "login(1) quit" } else { "" }
 }
+
+test "a loop of replays stops at a cancel, though they send nothing and never wait" {
+  var count = 0
+  expect tasks.cancel_when(
+    () => {
+      for _ in 0..1000 {
+        _ = replay([])
+        count += 1
+      }
+    },
+    () => {
+      while FakeTarget.runs.is_empty() { _ = tasks.sleep(0s) }
+    },
+  ) fails io.Error { reason: :canceled, .. }
+
+  expect 0 < count < 1000
+}
+
+test "a replay of no messages opens the target, and sends nothing" {
+  expect replay([]) == Run { crash: none, rejections: [] }
+  expect run_sizes() == [0]
+}
+
+test "an empty name is a name like any other" {
+  FakeTarget.bugs = three_bugs()
+  report = runs.keeping(() => {
+    fuzzer = Fuzzer { protocol: set_protocol, transport: fake_transport() }
+    fuzzer.run(one_set, grants.fake_folder(), expect_ok, _ => "")
+  })
+
+  expect FakeTarget.runs.size == 26
+  expect report.findings.map(summary)
+    == ["crash-5-0.json shrunk: set(100) assert, from set(999) overflow"]
+  expect report.bugs == [FoundBug { name: "", sequences: [0], file: "crash-5-0.json" }]
+  expect_saved(report.findings)
+}
+
+fn fuzz_and_meddle(meddle: later fn() fails io.Error) -> Report {
+  FakeTarget.bugs = three_bugs()
+  transport = Transport {
+    ..fake_transport(),
+    open: () => {
+      if FakeTarget.runs.size == 1 { meddle() }
+      FakeTarget.open()
+    },
+  }
+
+  Fuzzer { protocol: set_protocol, transport }.run(one_set, grants.writable("crashes"), expect_ok)
+}
+
+test "a finding whose file was replaced takes the number after those of the bugs that it met" {
+  report = runs.keeping(() => fuzz_and_meddle(() => io.save("crashes/crash-5-0.json", others_text)))
+  expect io.read("crashes/crash-5-0.json") == others_text.bytes and FakeTarget.runs.size == 55
+  expect report.findings.map(summary) == [
+    "crash-5-0.3.json shrunk: set(900) overflow, from set(999) overflow",
+    "crash-5-0.2.json shrunk: set(400) stack smash, from set(500) stack smash",
+    "crash-5-0.4.json shrunk: set(100) assert, from set(250) assert",
+  ]
+
+  expect report.bugs.map(bug => (bug.name, bug.file))
+    == report.findings.map(each => (each.bug, each.file))
+}
+
+test "a folder that's deleted isn't made again, and the next crash stops the fuzzer" {
+  expect runs.keeping(() => fuzz_and_meddle(() => io.remove_tree("crashes"))) fails io.Error {
+    path: "crash-5-0.2.json",
+    reason: :missing,
+    ..,
+  }
+
+  expect FakeTarget.runs.map(outline) == ["set(999)", "set(999)", "set(0)", "set(500)"]
+  expect not io.exists("crashes")
+}
+
+fn crash_if_equal(edit session: FakeSession, message: Message) -> Outcome<Text> {
+  reply = FakeTarget.send(edit session, message)
+  [a, b] = message.fields.values() else panic("it has two fields")
+  if a == b and a > 0 { :crash("equal") } else { reply }
+}
+
+test "two fields that have to be equal keep the value that they had" {
+  fields = [Field { name: "a", low: 0, high: 1000 }, Field { name: "b", low: 0, high: 1000 }].list()
+  protocol = Protocol.new(["on"], "on", [Kind { name: "set", fields }], set_protocol.transitions)
+  report = runs.keeping(() => {
+    fuzzer = Fuzzer { protocol, transport: Transport { ..fake_transport(), send: crash_if_equal } }
+    fuzzer.run(Plan { seed: 1, length: 1 }, grants.fake_folder(), expect_ok)
+  })
+
+  expect FakeTarget.runs.size == 105
+  expect report.findings.map(summary)
+    == ["crash-1-5.json shrunk: set(2,2) equal, from set(2,2) equal"]
+  expect report.bugs
+    == [FoundBug { name: "equal", sequences: [5, 38, 62, 68], file: "crash-1-5.json" }]
+}
