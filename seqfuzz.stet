@@ -6,10 +6,10 @@ pub module
 import error
 import grants
 import io
-import tasks
 import ./src/bench
 import ./src/bug_list
 import ./src/campaign
+import ./src/cancels
 import ./src/crash_log
 import ./src/findings
 import ./src/paths
@@ -145,17 +145,15 @@ pub fn Fuzzer.replay(self, messages: [Message], check: readonly fn(Step, Reply) 
   claim transport.deliver.calls.size <= 1
   claim before transport.deliver(steps: sent) { paths.carries(sent, messages) }
   claim if succeeds { transport.deliver returned result }
-  claim if paths.is_path(@protocol, messages) { transport.deliver called }
-
-  steps = paths.trace_path(@protocol, messages)
-  _ = tasks.yield_now()  // This lets another task's cancel arrive, which `deliver` then fails at.
-  run = transport.deliver(@transport, @protocol, steps, check)
-
-  // A signal such as Ctrl-C may have killed the target, and not have reached this task yet.
-  if run.crash is not none {
-    _ = tasks.sleep(50ms)
-    transport.stop_if_canceled()
+  claim if paths.is_path(@protocol, messages) {
+    transport.deliver called or cancels.make_way failed _
   }
 
+  claim before transport.deliver { cancels.make_way returned _ }
+
+  steps = paths.trace_path(@protocol, messages)
+  cancels.make_way()
+  run = transport.deliver(@transport, @protocol, steps, check)
+  if run.crash is not none { cancels.wait_for_signal() }
   run
 }

@@ -1,6 +1,7 @@
 // Runs sequences against the target, and keeps what has to be remembered from one run to the next.
 
 import grants
+import ./cancels { make_way }
 import ./coverage { Coverage }
 import ./crash_log {
   CrashLog, NamedCrash, Purpose, bug_of, has_logged, has_saved_each_crash, is_named, is_real,
@@ -10,7 +11,7 @@ import ./findings { save_again, save_new }
 import ./paths { Message, Step, is_legal, messages_of }
 import ./protocol { Protocol }
 import ./timer { Timer }
-import ./transport { Rejection, Run, Transport, Verdict, deliver, stop_if_canceled }
+import ./transport { Rejection, Run, Transport, Verdict, deliver }
 
 // A reason that the check gave, for the reply to the message at `at` in a run. A run's bad replies
 // share its messages, since every reply may have a reason of its own.
@@ -102,13 +103,12 @@ pub fn Bench.new(
 
 pub fn Bench.allow_runs(edit self, count: Size) { @runs_left = count }
 
-// Whether a run may begin now. Ask before any long work to prepare one. It fails at a cancel.
-pub fn Bench.may_run(self, purpose: Purpose) -> Bool {
-  if purpose != :planned and @runs_left == 0 { return false }
-
-  // Other tasks may take any time here, so the clock is read afterward.
-  stop_if_canceled()
-  not @timer.is_up()
+// Lets other tasks run, and fails at a cancel, or with `OutOfRuns` if no run may begin now. `run`
+// does this itself, but call it before any long work to prepare one too.
+pub fn Bench.make_way_for_run(self, purpose: Purpose) {
+  if purpose != :planned and @runs_left == 0 { fail OutOfRuns {} }
+  make_way()
+  if @timer.is_up() { fail OutOfRuns {} }
 }
 
 // Every run of a campaign is made here, so each keeps to the plan's limits, and a crash is recorded
@@ -132,11 +132,11 @@ pub fn Bench.run(
   claim before deliver(protocol: followed) { (old self).may_send(followed) }
   claim before save_again(marked, logged) { marks_as_interrupted(marked, logged) }
 
-  // The timer is asked afresh for each run.
+  // For each run, it makes way for a cancel and asks the timer afresh.
   claim deliver.calls.size <= 1
-  claim before deliver { last Timer.is_up returned false }
+  claim before deliver { make_way returned _ and last Timer.is_up returned false }
 
-  if not @may_run(purpose) { fail OutOfRuns {} }
+  @make_way_for_run(purpose)
   if purpose != :planned { @runs_left -= 1 }
   run = deliver(@transport, @protocol, steps, check)
   @coverage.add(if run.crash is some(crash) { steps[..crash.at + 1] } else { steps })

@@ -320,7 +320,7 @@ fn fuzz_sequence<Session: Owned, Reply: Owned>(
     may_replace(finding, replaced) and any save_new(saved) returned _ { identical(saved, replaced) }
   }
 
-  if not bench.may_run(:planned) { fail OutOfRuns {} }
+  bench.make_way_for_run(:planned)
   steps = walk(bench.protocol, plan.seed, index, plan.length)
   bench.crashes.begin(plan.seed, index)
   bench.allow_runs(plan.shrink_runs)
@@ -405,7 +405,7 @@ fn shrink_findings<Session: Owned, Reply: Owned>(
         was_logged(finding) and finding.status == :met_while_shrinking
       }
 
-      if is_own or (not bench.crashes.possible_flukes.has(finding.bug) and bench.may_run(:rerun)) {
+      if is_own or gets_turn(bench, finding) {
         finding = finish_finding(edit bench, finding, check, name_bug)
         prove is_own_or_met(finding, own)
         prove has_kept_track(earlier, bench.crashes, findings) and were_met(bench.crashes.waiting)
@@ -433,6 +433,12 @@ fn shrink_findings<Session: Owned, Reply: Owned>(
 
   prove every finding in findings { is_in_its_file(finding) }
   findings
+}
+
+fn gets_turn<Session: Owned, Reply: Owned>(bench: Bench<Session, Reply>, met: Finding) -> Bool {
+  if bench.crashes.possible_flukes.has(met.bug) { return false }
+  bench.make_way_for_run(:rerun) catch OutOfRuns(_) { return false }
+  true
 }
 
 // Shrinks a finding from the log, and saves what that comes to.

@@ -1,9 +1,10 @@
 // Decides which of a campaign's crashes get a finding, and saves each of those as it happens.
 
 import grants
+import ./cancels { make_way }
 import ./findings { Finding, save_again, save_new }
 import ./paths { Message, Step, carries, messages_of }
-import ./transport { deliver, stop_if_canceled }
+import ./transport { deliver }
 
 // Why a run is made: it's one of the plan's sequences, a shrink candidate, or a rerun of a crash.
 pub type Purpose = planned | candidate | rerun
@@ -169,7 +170,7 @@ fn mark_if_canceled(finding: Finding, folder: grants.Writable, edit last_number:
     identical(replaced, finding) and identical(marked, Finding { ..finding, status: :interrupted })
   }
 
-  stop_if_canceled() catch e {
+  make_way() catch e {
     marked = Finding { ..finding, status: :interrupted }
     _ = as_cleanup(() => save_again(marked, finding, folder, edit last_number))
     fail e

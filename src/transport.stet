@@ -2,7 +2,7 @@
 
 import error
 import io
-import tasks
+import ./cancels { fail_if_canceled, make_way }
 import ./paths { Message, Step, is_legal }
 import ./protocol { Protocol }
 
@@ -32,7 +32,7 @@ pub data Rejection { at: Size, reason: Text }
 pub data Run { crash: Crash?, rejections: List<Rejection> }
 
 // Sends the steps in a new session, until they run out or the target crashes. It fails at a cancel.
-// It doesn't yield before `open`, so that a run begins as soon as it's been found to be in time.
+// Call `make_way` first. cancels.stet says why this can't, and where it mustn't.
 pub fn deliver<Session: Owned, Reply: Owned>(
   transport: Transport<Session, Reply>,
   protocol: Protocol,
@@ -72,17 +72,16 @@ pub fn deliver<Session: Owned, Reply: Owned>(
     every rejection in result.rejections { rejection.at < steps.size }
   }
 
-  if tasks.is_canceled() { fail canceled() }
+  claim before open_session { make_way never called }
+
+  fail_if_canceled()
   var session = open_session(transport.open), rejections = List<Rejection>()
   for at, step in steps {
     invariant send_one.calls.size == at
 
-    stop_if_canceled()
+    make_way()
     outcome = send_one(transport.send, edit session, step.message)
-
-    // A cancel ends the transport's waits, which looks to it like the target's silence. This
-    // doesn't yield, or a cancel that came after a real crash could lose it.
-    if tasks.is_canceled() { fail canceled() }
+    fail_if_canceled()
     match outcome {
       :crash(detail) => return Run { crash: Crash { at, detail }, rejections }
       :reply(reply) => if check(step, reply) is :reject(reason) {
@@ -93,13 +92,6 @@ pub fn deliver<Session: Owned, Reply: Owned>(
 
   Run { crash: none, rejections }
 }
-
-// This yields, since another task's cancel only arrives at a wait, and a transport may have none.
-pub fn stop_if_canceled() {
-  if not tasks.yield_now() { fail canceled() }
-}
-
-fn canceled() -> io.Error { io.Error { path: "the target", reason: :canceled } }
 
 spec fn has_crashed<Session: Owned, Reply: Owned>() -> Bool {
   send_one<Session, Message, Outcome<Reply>> returned :crash(_)
