@@ -30,8 +30,9 @@ pub type Bench<Session: Owned, Reply: Owned> {
   pub readonly coverage: Coverage = Coverage.new(),
 }
 
-// A run is needed, but the time is up, or it's for shrinking and that has none left.
-pub data OutOfRuns {}
+// A run may not begin, since the plan's time is up, or it's for shrinking and that has no runs
+// left.
+pub data LimitReached {}
 
 // A sequence that has crashed the target with its bug when it was rerun. Only `Bench.reproduce`
 // makes one.
@@ -42,7 +43,7 @@ pub type Reproduced {
 }
 
 // A run of these very steps crashed the target with this bug, at any of them.
-pub spec fn has_crashed(steps: [Step], bug: Text) -> Bool {
+pub spec fn crashed_with_bug(steps: [Step], bug: Text) -> Bool {
   any deliver(steps: sent) returned run {
     identical(sent, steps) and run.crash is some(crash) and is_named(crash.detail, bug)
   }
@@ -50,7 +51,7 @@ pub spec fn has_crashed(steps: [Step], bug: Text) -> Bool {
 
 // `reproduce` has returned this, after a run of its steps that crashed.
 pub spec fn was_rerun(found: Reproduced) -> Bool {
-  has_crashed(found.steps, found.bug)
+  crashed_with_bug(found.steps, found.bug)
     and any Bench.reproduce returned answer { answer is some(same) and identical(same, found) }
 }
 
@@ -83,8 +84,9 @@ pub spec fn Bench.is_out_of_time(self) -> Bool {
   @timer.limit is not none and Timer.is_up returned true
 }
 
-// It's still the same bench, and each run has been noted, and paid for from what it had left.
-pub spec fn Bench.has_counted_runs(self, earlier: Bench<Session, Reply>) -> Bool {
+// It's the earlier bench, brought up to date with the runs of shrinking since then. It has the same
+// protocol and timer, its coverage has what they sent, and they came out of its `runs_left`.
+pub spec fn Bench.is_up_to_date(self, earlier: Bench<Session, Reply>) -> Bool {
   identical(@protocol, earlier.protocol)
     and identical(@timer, earlier.timer)
     and @coverage.has_kept_up(earlier.coverage)
@@ -103,12 +105,12 @@ pub fn Bench.new(
 
 pub fn Bench.allow_runs(edit self, count: Size) { @runs_left = count }
 
-// Lets other tasks run, and fails at a cancel, or with `OutOfRuns` if no run may begin now. `run`
-// does this itself, but call it before any long work to prepare one too.
+// Lets other tasks run, and fails at a cancel, or with `LimitReached` if no run may begin now.
+// `run` does this itself, but call it before any long work to prepare one too.
 pub fn Bench.make_way_for_run(self, purpose: Purpose) {
-  if purpose != :planned and @runs_left == 0 { fail OutOfRuns {} }
+  if purpose != :planned and @runs_left == 0 { fail LimitReached {} }
   make_way()
-  if @timer.is_up() { fail OutOfRuns {} }
+  if @timer.is_up() { fail LimitReached {} }
 }
 
 // Every run of a campaign is made here, so each keeps to the plan's limits, and a crash is recorded
@@ -124,11 +126,11 @@ pub fn Bench.run(
   claim if succeeds and result is some(crash) { crash.at < steps.size }
   claim if succeeds and purpose != :planned { has_logged(old @crashes, @crashes) }
   claim save_new failed _ or has_saved_each_crash(old @crashes.bugs)
-  claim if purpose != :planned { @has_counted_runs(old self) }
+  claim if purpose != :planned { @is_up_to_date(old self) }
   claim @coverage.has_kept_up(old @coverage)
-  claim if succeeds or fails OutOfRuns(_) { deliver never failed }
+  claim if succeeds or fails LimitReached(_) { deliver never failed }
   claim if succeeds { save_again never called }
-  claim if fails OutOfRuns(_) { deliver never called and identical(@crashes, old @crashes) }
+  claim if fails LimitReached(_) { deliver never called and identical(@crashes, old @crashes) }
   claim before deliver(protocol: followed) { (old self).may_send(followed) }
   claim before save_again(marked, logged) { marks_as_interrupted(marked, logged) }
 
@@ -179,7 +181,7 @@ pub fn Bench.reproduce(
   // The very steps that are returned have just crashed the target, with the same bug.
   claim if succeeds and result is some(found) {
     found.bug == crash.bug
-      and has_crashed(found.steps, found.bug)
+      and crashed_with_bug(found.steps, found.bug)
       and (found.detail == crash.detail or was_given(found.steps, found.detail, found.bug))
   }
 
@@ -190,11 +192,11 @@ pub fn Bench.reproduce(
     }
   }
 
-  claim if succeeds or fails OutOfRuns(_) {
+  claim if succeeds or fails LimitReached(_) {
     deliver never failed and has_logged(old @crashes, @crashes)
   }
 
-  claim @has_counted_runs(old self)
+  claim @is_up_to_date(old self)
   claim before save_new(finding) { finding.status == :met_while_shrinking and is_real(finding) }
   claim before save_again(marked, logged) { marks_as_interrupted(marked, logged) }
   claim before deliver(protocol: followed) { (old self).may_send(followed) }
@@ -202,7 +204,7 @@ pub fn Bench.reproduce(
 
   sent = steps[..crash.at + 1]
   again = try @run(sent, :rerun, check, name_bug)
-  prove @has_counted_runs(old self) and has_logged(old @crashes, @crashes)
+  prove @is_up_to_date(old self) and has_logged(old @crashes, @crashes)
   if again.bug != crash.bug {
     if is_last_try { return none }
 

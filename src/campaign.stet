@@ -1,7 +1,9 @@
 // Sends a seed's sequences, and shrinks and saves each one that crashes the target.
 
 import grants
-import ./bench { BadReply, Bench, OutOfRuns, Reproduced, fails_to_confirm, has_crashed, was_rerun }
+import ./bench {
+  BadReply, Bench, LimitReached, Reproduced, fails_to_confirm, crashed_with_bug, was_rerun,
+}
 import ./bug_list { FoundBug, are_distinct, list_bugs }
 import ./coverage { was_sent }
 import ./crash_log {
@@ -70,7 +72,7 @@ spec fn has_true_status(finding: Finding) -> Bool {
 
 spec fn crashed_when_rerun(messages: [Message], bug: Text) -> Bool {
   any Bench.reproduce returned answer {
-    answer is some(found) and carries(found.steps, messages) and has_crashed(found.steps, bug)
+    answer is some(found) and carries(found.steps, messages) and crashed_with_bug(found.steps, bug)
   }
 }
 
@@ -83,7 +85,7 @@ spec fn was_not_confirmed(messages: [Message], bug: Text) -> Bool {
 pub spec fn is_complete(plan: Plan, report: Report) -> Bool {
   count = plan.sequences - report.sequences_left_out
   fuzz_sequence.calls.size == count + min(report.sequences_left_out, 1)
-    and (report.sequences_left_out == 0 or fuzz_sequence failed OutOfRuns(_))
+    and (report.sequences_left_out == 0 or fuzz_sequence failed LimitReached(_))
     and (every index in 0..count {
       any fuzz_sequence(plan: followed, index: fuzzed) returned _ {
         followed == plan and fuzzed == index
@@ -236,7 +238,7 @@ pub fn run_plan<Session: Owned, Reply: Owned>(
         }
     }
 
-    fuzzed = fuzz_sequence(edit bench, plan, index, check, name_bug) catch OutOfRuns(_) {
+    fuzzed = fuzz_sequence(edit bench, plan, index, check, name_bug) catch LimitReached(_) {
       sequences_left_out = plan.sequences - index
       break
     }
@@ -252,7 +254,7 @@ pub fn run_plan<Session: Owned, Reply: Owned>(
 
 // Sends one of the plan's sequences. If that crashes the target with a bug that isn't settled, it's
 // shrunk and saved, and its finding is returned, followed by those of the bugs that were met on the
-// way, which are shrunk too. It fails with `OutOfRuns` if the time is up before it's sent.
+// way, which are shrunk too. It fails with `LimitReached` if the time is up before it's sent.
 fn fuzz_sequence<Session: Owned, Reply: Owned>(
   edit bench: Bench<Session, Reply>,
   plan: Plan,
@@ -276,7 +278,7 @@ fn fuzz_sequence<Session: Owned, Reply: Owned>(
 
   claim if succeeds {
     if result.bug is some(bug) {
-      has_crashed(planned, bug)
+      crashed_with_bug(planned, bug)
         and (not result.findings.is_empty() or (old bench.crashes.settled).has(bug))
     } else {
       result.findings.is_empty()
@@ -292,7 +294,7 @@ fn fuzz_sequence<Session: Owned, Reply: Owned>(
   }
 
   // It's only left out if the time is up, and then nothing is sent.
-  claim if fails OutOfRuns(_) { deliver never called and (old bench).is_out_of_time() }
+  claim if fails LimitReached(_) { deliver never called and (old bench).is_out_of_time() }
 
   // All the runs after that first one are for shrinking.
   claim deliver.calls.size <= 1 + plan.shrink_runs
@@ -330,7 +332,7 @@ fn fuzz_sequence<Session: Owned, Reply: Owned>(
   if bench.crashes.waiting.is_empty() { return Fuzzed { bug: crash.bug, findings: [] } }
 
   spec own = bench.crashes.waiting[0]
-  prove has_crashed(planned, crash.bug)
+  prove crashed_with_bug(planned, crash.bug)
   prove was_logged(own)
   prove deliver.calls.size == 1 and bench.runs_left == plan.shrink_runs
   prove carries(planned[..own.original.size], own.original)
@@ -350,7 +352,7 @@ fn shrink_findings<Session: Owned, Reply: Owned>(
   spec own = earlier.waiting[0]
   claim before deliver(protocol: followed) { (old bench).may_send(followed) }
   claim before save_new(finding) { is_truthful(finding) }
-  claim bench.has_counted_runs(old bench)
+  claim bench.is_up_to_date(old bench)
   claim before save_again(finding) { is_own_or_met(finding, own) }
   claim before save_again(finding, replaced) {
     may_replace(finding, replaced) and (identical(replaced, own) or was_logged(replaced))
@@ -375,7 +377,7 @@ fn shrink_findings<Session: Owned, Reply: Owned>(
 
   var findings = List<Finding>()
   while not bench.crashes.waiting.is_empty() {
-    invariant deliver never failed and bench.has_counted_runs(old bench)
+    invariant deliver never failed and bench.is_up_to_date(old bench)
     invariant has_kept_track(earlier, bench.crashes, findings)
     invariant have_had_turns(findings, own)
     invariant if findings.is_empty() {
@@ -390,7 +392,7 @@ fn shrink_findings<Session: Owned, Reply: Owned>(
     spec is_first_pass = findings.is_empty()
     prove if is_first_pass { identical(taken, earlier.waiting) } else { were_met(taken) }
     for at, logged in take batch {
-      invariant deliver never failed and bench.has_counted_runs(old bench)
+      invariant deliver never failed and bench.is_up_to_date(old bench)
       invariant has_kept_track(earlier, bench.crashes, findings)
       invariant have_had_turns(findings, own)
       invariant were_met(bench.crashes.waiting)
@@ -437,7 +439,7 @@ fn shrink_findings<Session: Owned, Reply: Owned>(
 
 fn gets_turn<Session: Owned, Reply: Owned>(bench: Bench<Session, Reply>, met: Finding) -> Bool {
   if bench.crashes.possible_flukes.has(met.bug) { return false }
-  bench.make_way_for_run(:rerun) catch OutOfRuns(_) { return false }
+  bench.make_way_for_run(:rerun) catch LimitReached(_) { return false }
   true
 }
 
@@ -465,7 +467,7 @@ fn finish_finding<Session: Owned, Reply: Owned>(
     }
   }
 
-  claim bench.has_counted_runs(old bench)
+  claim bench.is_up_to_date(old bench)
   claim before deliver(protocol: followed) { (old bench).may_send(followed) }
   claim save_new failed _ or has_saved_each_crash(old bench.crashes.bugs)
   claim before save_new(finding: met) { is_truthful(met) }
@@ -505,7 +507,7 @@ fn shrink_finding<Session: Owned, Reply: Owned>(
     identical(finding, old finding) and deliver never called
   }
 
-  claim bench.has_counted_runs(old bench)
+  claim bench.is_up_to_date(old bench)
   claim before deliver(protocol: followed) { (old bench).may_send(followed) }
   claim save_new failed _ or has_saved_each_crash(old bench.crashes.bugs)
   claim before save_new(finding: met) { is_truthful(met) }
@@ -518,7 +520,7 @@ fn shrink_finding<Session: Owned, Reply: Owned>(
   crash = NamedCrash { at: steps.size - 1, detail: finding.original_detail, bug: finding.bug }
   runs_allowed = bench.runs_left
   var best: Reproduced? = none, is_out_of_runs = false
-  shrink(edit bench, edit best, steps, crash, check, name_bug) catch OutOfRuns(_) {
+  shrink(edit bench, edit best, steps, crash, check, name_bug) catch LimitReached(_) {
     is_out_of_runs = true
   }
 

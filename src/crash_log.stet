@@ -155,7 +155,7 @@ pub fn CrashLog.record(edit self, sent: [Step], detail: Text, bug: Text, purpose
   }
 
   // The target may never come back from this crash, so even a cancel has to wait for the save.
-  @last_number = as_cleanup(() => save_new(edit finding, @folder, after: @last_number))
+  as_cleanup(() => save_new(edit finding, @folder, edit @last_number))
   mark_if_canceled(finding, @folder, edit @last_number)
   @bugs.add(bug)
   @waiting.push(finding)

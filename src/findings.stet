@@ -38,9 +38,9 @@ pub Finding is Json {
 }
 
 // Saves a finding under a name that isn't taken, since a file from an earlier run of this seed may
-// be the only record of another crash. It tries the numbers above `after`, and returns the one
-// that it took.
-pub fn save_new(edit finding: Finding, folder: grants.Writable, after: Size = 0) -> Size {
+// be the only record of another crash. It takes the next free number above `last_number`, and
+// sets `last_number` to it.
+pub fn save_new(edit finding: Finding, folder: grants.Writable, edit last_number: Size) {
   claim identical(finding, Finding { ..old finding, file: finding.file })
   claim never uses files except [grants.Writable.save_new]
   claim before grants.Writable.save_new(_, name, data) {
@@ -51,30 +51,29 @@ pub fn save_new(edit finding: Finding, folder: grants.Writable, after: Size = 0)
     any grants.Writable.save_new(_, name, data) returned _ { is_file_of(finding, name, data) }
   }
 
-  take_free_name(edit finding, folder, after)
+  take_free_name(edit finding, folder, edit last_number)
 }
 
 // `save_again` calls this and not `save_new`, which in claims stands for a crash's first save.
-fn take_free_name(edit finding: Finding, folder: grants.Writable, after: Size) -> Size {
+fn take_free_name(edit finding: Finding, folder: grants.Writable, edit last_number: Size) {
   stem = "crash-{finding.seed}-{finding.index}"
-  var attempt: Size = after + 1
   loop {
-    finding.file = if attempt == 1 { "{stem}.json" } else { "{stem}.{attempt}.json" }
+    last_number += 1
+    finding.file = if last_number == 1 { "{stem}.json" } else { "{stem}.{last_number}.json" }
 
     // `busy` means that another fuzzer is taking this name right now.
     folder.save_new(finding.file, contents(finding)) catch io.Error { reason: :exists
         | :busy, .. } {
-      attempt += 1
       continue
     }
 
-    return attempt
+    return
   }
 }
 
 // Saves a finding in place of `earlier`, which is how it was first saved. If someone else has put
-// something under that name since, it takes the next free number above `last_number`. It returns
-// the finding, with the file that it's now in.
+// something under that name since, it takes a free name as `save_new` does. It returns the finding,
+// with the file that it's now in.
 pub fn save_again(
   take finding: Finding,
   earlier: Finding,
@@ -121,7 +120,7 @@ pub fn save_again(
     return finding
   }
 
-  last_number = take_free_name(edit finding, folder, after: last_number)
+  take_free_name(edit finding, folder, edit last_number)
   finding
 }
 

@@ -20,9 +20,16 @@ fn saved(name: Str) -> Finding {
   json.decode_strict<Finding>(grants.fake_folder().readable.read(name))
 }
 
+// Saves it as a sequence's first finding, and returns the number that it took.
+fn save_first(edit finding: Finding) -> Size {
+  var last_number: Size = 0
+  save_new(edit finding, grants.fake_folder(), edit last_number)
+  last_number
+}
+
 test "a finding reads back as it was saved" (detail: Text) {
   var finding = found(detail)
-  _ = save_new(edit finding, grants.fake_folder())
+  _ = save_first(edit finding)
   expect finding.file == "crash--7-3.json" and saved(finding.file) == found(detail)
 }
 
@@ -32,9 +39,14 @@ test "each part of any finding is in its file" (finding: Finding) {
 
 test "a finding only ever replaces its own file" {
   var first = found("first"), second = found("second")
-  _ = save_new(edit first, grants.fake_folder())
-  var number = save_new(edit second, grants.fake_folder())
-  _ = save_again(Finding { ..second, status: :shrunk }, second, grants.fake_folder(), edit number)
+  _ = save_first(edit first)
+  var last_number = save_first(edit second)
+  _ = save_again(
+    Finding { ..second, status: :shrunk },
+    second,
+    grants.fake_folder(),
+    edit last_number,
+  )
   expect saved("crash--7-3.json") == found("first")
   expect saved("crash--7-3.2.json") == Finding { ..found("second"), status: :shrunk }
 }
@@ -44,8 +56,8 @@ test "saves that overlap in any way each get a file of their own" {
   findings = tasks.map_index(3, turn => {
     _ = tasks.sleep(gap * turn)
     var finding = found("{turn}")
-    var number = save_new(edit finding, grants.fake_folder())
-    expect save_again(finding, finding, grants.fake_folder(), edit number) == finding
+    var last_number = save_first(edit finding)
+    expect save_again(finding, finding, grants.fake_folder(), edit last_number) == finding
     finding
   })
 
@@ -55,18 +67,18 @@ test "saves that overlap in any way each get a file of their own" {
 test "however a finished finding's save overlaps a collector and another fuzzer, both are kept" {
   folder = grants.fake_folder()
   var first = found("first")
-  var number = save_new(edit first, folder)
+  var last_number = save_first(edit first)
   lead = 500us * each(-60..60)
   (finished, other) = tasks.all(
     () => {
       _ = tasks.sleep(1s)
-      save_again(Finding { ..first, status: :shrunk }, first, folder, edit number)
+      save_again(Finding { ..first, status: :shrunk }, first, folder, edit last_number)
     },
     () => {
       _ = tasks.sleep(1s - lead)
       folder.rename(first.file, "collected", durable: false)
       var finding = found("other")
-      _ = save_new(edit finding, folder)
+      _ = save_first(edit finding)
       finding
     },
   )
@@ -80,7 +92,7 @@ test "however a finished finding's save overlaps a collector and another fuzzer,
 test "what can't be read is left alone, and the finding takes the next free name" {
   folder = grants.fake_folder()
   var first = found("first")
-  _ = save_new(edit first, folder)
+  _ = save_first(edit first)
   if each(false, true) {
     Disk.denied = [first.file]
   } else {

@@ -1,6 +1,6 @@
 // Shrinks a sequence that crashes the target, by dropping and simplifying its messages.
 
-import ./bench { Bench, OutOfRuns, Reproduced, fails_to_confirm, was_given, was_rerun }
+import ./bench { Bench, LimitReached, Reproduced, fails_to_confirm, was_given, was_rerun }
 import ./candidates { has_field, with_value, without }
 import ./crash_log { NamedCrash, has_logged, has_saved_each_crash }
 import ./findings { save_new }
@@ -25,13 +25,13 @@ spec fn is_on_track<Session: Owned, Reply: Owned>(
   best: Reproduced,
 ) -> Bool {
   deliver never failed
-    and bench.has_counted_runs(old_bench)
+    and bench.is_up_to_date(old_bench)
     and is_kept_or_confirmed(old_best, best)
     and has_logged(old_bench.crashes, bench.crashes)
 }
 
-// Looks for a smaller sequence with the crash's bug, and fails with `OutOfRuns` if that takes more
-// runs or time than the bench has left. Either way, `best` is the smallest that a rerun has
+// Looks for a smaller sequence with the crash's bug, and fails with `LimitReached` if that takes
+// more runs or time than the bench has left. Either way, `best` is the smallest that a rerun has
 // confirmed. It stays none if not even the original was.
 pub fn shrink<Session: Owned, Reply: Owned>(
   edit bench: Bench<Session, Reply>,
@@ -42,14 +42,14 @@ pub fn shrink<Session: Owned, Reply: Owned>(
   name_bug: fn(Text) -> Text,
 ) {
   proved require best is none and is_legal(bench.protocol, original) and crash.at < original.size
-  claim if succeeds or fails OutOfRuns(_) {
+  claim if succeeds or fails LimitReached(_) {
     deliver never failed and has_logged(old bench.crashes, bench.crashes)
   }
 
-  claim bench.has_counted_runs(old bench)
+  claim bench.is_up_to_date(old bench)
   claim before deliver(protocol: followed) { (old bench).may_send(followed) }
   claim save_new failed _ or has_saved_each_crash(old bench.crashes.bugs)
-  claim if (succeeds or fails OutOfRuns(_)) and best is some(found) {
+  claim if (succeeds or fails LimitReached(_)) and best is some(found) {
     is_legal(bench.protocol, found.steps)
       and found.steps.size <= crash.at + 1
       and found.bug == crash.bug
@@ -77,8 +77,8 @@ fn run_rounds<Session: Owned, Reply: Owned>(
   name_bug: fn(Text) -> Text,
 ) {
   proved require is_legal(bench.protocol, best.steps)
-  claim if succeeds or fails OutOfRuns(_) { is_on_track(old bench, bench, old best, best) }
-  claim bench.has_counted_runs(old bench)
+  claim if succeeds or fails LimitReached(_) { is_on_track(old bench, bench, old best, best) }
+  claim bench.is_up_to_date(old bench)
   claim before deliver(protocol: followed) { (old bench).may_send(followed) }
   claim save_new failed _ or has_saved_each_crash(old bench.crashes.bugs)
 
@@ -116,8 +116,8 @@ fn adopt<Session: Owned, Reply: Owned>(
   name_bug: fn(Text) -> Text,
 ) -> Bool {
   proved require is_legal(bench.protocol, candidate)
-  claim if succeeds or fails OutOfRuns(_) { is_on_track(old bench, bench, old best, best) }
-  claim bench.has_counted_runs(old bench)
+  claim if succeeds or fails LimitReached(_) { is_on_track(old bench, bench, old best, best) }
+  claim bench.is_up_to_date(old bench)
   claim before deliver(protocol: followed) { (old bench).may_send(followed) }
   claim save_new failed _ or has_saved_each_crash(old bench.crashes.bugs)
 
@@ -147,8 +147,8 @@ fn drop_chunks<Session: Owned, Reply: Owned>(
   name_bug: fn(Text) -> Text,
 ) {
   proved require is_legal(bench.protocol, best.steps)
-  claim if succeeds or fails OutOfRuns(_) { is_on_track(old bench, bench, old best, best) }
-  claim bench.has_counted_runs(old bench)
+  claim if succeeds or fails LimitReached(_) { is_on_track(old bench, bench, old best, best) }
+  claim bench.is_up_to_date(old bench)
   claim before deliver(protocol: followed) { (old bench).may_send(followed) }
   claim save_new failed _ or has_saved_each_crash(old bench.crashes.bugs)
 
@@ -181,8 +181,8 @@ fn drop_loops<Session: Owned, Reply: Owned>(
   name_bug: fn(Text) -> Text,
 ) {
   proved require is_legal(bench.protocol, best.steps)
-  claim if succeeds or fails OutOfRuns(_) { is_on_track(old bench, bench, old best, best) }
-  claim bench.has_counted_runs(old bench)
+  claim if succeeds or fails LimitReached(_) { is_on_track(old bench, bench, old best, best) }
+  claim bench.is_up_to_date(old bench)
   claim before deliver(protocol: followed) { (old bench).may_send(followed) }
   claim save_new failed _ or has_saved_each_crash(old bench.crashes.bugs)
 
@@ -215,8 +215,8 @@ fn simplify_fields<Session: Owned, Reply: Owned>(
   name_bug: fn(Text) -> Text,
 ) {
   proved require is_legal(bench.protocol, best.steps)
-  claim if succeeds or fails OutOfRuns(_) { is_on_track(old bench, bench, old best, best) }
-  claim bench.has_counted_runs(old bench)
+  claim if succeeds or fails LimitReached(_) { is_on_track(old bench, bench, old best, best) }
+  claim bench.is_up_to_date(old bench)
   claim before deliver(protocol: followed) { (old bench).may_send(followed) }
   claim save_new failed _ or has_saved_each_crash(old bench.crashes.bugs)
 
@@ -252,8 +252,8 @@ fn simplify_field<Session: Owned, Reply: Owned>(
 ) {
   proved require is_legal(bench.protocol, best.steps) and at < best.steps.size
   proved require has_field(bench.protocol, best.steps[at].message.kind, field)
-  claim if succeeds or fails OutOfRuns(_) { is_on_track(old bench, bench, old best, best) }
-  claim bench.has_counted_runs(old bench)
+  claim if succeeds or fails LimitReached(_) { is_on_track(old bench, bench, old best, best) }
+  claim bench.is_up_to_date(old bench)
   claim before deliver(protocol: followed) { (old bench).may_send(followed) }
   claim save_new failed _ or has_saved_each_crash(old bench.crashes.bugs)
 

@@ -49,7 +49,9 @@ pub fn deliver<Session: Owned, Reply: Owned>(
   // They go to a target that has just been opened, and none follows a crash or a failure.
   claim open_session.calls.size <= 1
   claim before send_one {
-    open_session returned _ and send_one never failed and not has_crashed<Session, Reply>()
+    open_session returned _
+      and send_one never failed
+      and not has_send_reported_crash<Session, Reply>()
   }
 
   // A failure is passed on, so it's never called a crash, or a pass.
@@ -64,7 +66,7 @@ pub fn deliver<Session: Owned, Reply: Owned>(
           outcome is :crash(detail) and detail == crash.detail
         }
     } else {
-      send_one.calls.size == steps.size and not has_crashed<Session, Reply>()
+      send_one.calls.size == steps.size and not has_send_reported_crash<Session, Reply>()
     }
   }
 
@@ -93,7 +95,7 @@ pub fn deliver<Session: Owned, Reply: Owned>(
   Run { crash: none, rejections }
 }
 
-spec fn has_crashed<Session: Owned, Reply: Owned>() -> Bool {
+spec fn has_send_reported_crash<Session: Owned, Reply: Owned>() -> Bool {
   send_one<Session, Message, Outcome<Reply>> returned :crash(_)
 }
 
