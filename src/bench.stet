@@ -4,11 +4,11 @@ import grants
 import ./cancels { make_way }
 import ./coverage { Coverage }
 import ./crash_log {
-  CrashLog, NamedCrash, Purpose, bug_of, has_logged, has_saved_each_crash, is_named, is_real,
-  marks_as_interrupted,
+  CrashLog, NamedCrash, Purpose, bug_of, crashed_at_end_of, has_logged, has_saved_each_crash,
+  is_named, is_real, marks_as_interrupted,
 }
 import ./findings { save_again, save_new }
-import ./paths { Message, Step, is_legal, messages_of }
+import ./paths { Message, Step, carries, is_legal, messages_of }
 import ./protocol { Protocol }
 import ./timer { Timer }
 import ./transport { Rejection, Run, Transport, Verdict, deliver }
@@ -37,32 +37,22 @@ pub data LimitReached {}
 // A sequence that has crashed the target with its bug when it was rerun. Only `Bench.reproduce`
 // makes one.
 pub type Reproduced {
-  pub readonly steps: List<Step>,
+  pub readonly messages: List<Message>,
   pub readonly bug: Text,
   pub readonly detail: Text,
 }
 
-// A run of these very steps crashed the target with this bug, at any of them.
-pub spec fn crashed_with_bug(steps: [Step], bug: Text) -> Bool {
+// A run of these very messages crashed the target with this bug, at any of them.
+pub spec fn crashed_with_bug(messages: [Message], bug: Text) -> Bool {
   any deliver(steps: sent) returned run {
-    identical(sent, steps) and run.crash is some(crash) and is_named(crash.detail, bug)
+    carries(sent, messages) and run.crash is some(crash) and is_named(crash.detail, bug)
   }
 }
 
-// `reproduce` has returned this, after a run of its steps that crashed.
+// `reproduce` has returned this, after a run of its messages that crashed.
 pub spec fn was_rerun(found: Reproduced) -> Bool {
-  crashed_with_bug(found.steps, found.bug)
+  crashed_with_bug(found.messages, found.bug)
     and any Bench.reproduce returned answer { answer is some(same) and identical(same, found) }
-}
-
-// A run sent all of these steps, and the last of them crashed the target with this detail and bug.
-pub spec fn was_given(steps: [Step], detail: Text, bug: Text) -> Bool {
-  is_named(detail, bug) and any deliver(steps: sent) returned run {
-    run.crash is some(crash)
-      and crash.at < sent.size
-      and identical(sent[..crash.at + 1], steps[..])
-      and crash.detail == detail
-  }
 }
 
 // The target survived this rerun, or crashed with another bug.
@@ -174,15 +164,14 @@ pub fn Bench.reproduce(
   is_last_try: Bool = false,
 ) -> Reproduced? {
   proved require is_legal(@protocol, steps) and crash.at < steps.size
-  claim if succeeds and result is some(found) {
-    is_legal(@protocol, found.steps) and identical(found.steps[..], steps[..crash.at + 1])
-  }
+  claim if succeeds and result is some(found) { carries(steps[..crash.at + 1], found.messages) }
 
-  // The very steps that are returned have just crashed the target, with the same bug.
+  // The very messages that are returned have just crashed the target, with the same bug.
   claim if succeeds and result is some(found) {
     found.bug == crash.bug
-      and crashed_with_bug(found.steps, found.bug)
-      and (found.detail == crash.detail or was_given(found.steps, found.detail, found.bug))
+      and crashed_with_bug(found.messages, found.bug)
+      and (found.detail == crash.detail
+        or (crashed_at_end_of(found.messages, found.detail) and is_named(found.detail, found.bug)))
   }
 
   // It only gives up after a rerun that didn't confirm the crash.
@@ -215,5 +204,5 @@ pub fn Bench.reproduce(
 
   // A slow death may be noticed sooner, but then its detail isn't that of these messages.
   detail = if again.at == crash.at { again.detail } else { crash.detail }
-  Reproduced { steps: copy sent, bug: crash.bug, detail }
+  Reproduced { messages: messages_of(sent), bug: crash.bug, detail }
 }

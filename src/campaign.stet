@@ -72,7 +72,9 @@ spec fn has_true_status(finding: Finding) -> Bool {
 
 spec fn crashed_when_rerun(messages: [Message], bug: Text) -> Bool {
   any Bench.reproduce returned answer {
-    answer is some(found) and carries(found.steps, messages) and crashed_with_bug(found.steps, bug)
+    answer is some(found)
+      and identical(found.messages[..], messages)
+      and crashed_with_bug(messages, bug)
   }
 }
 
@@ -278,7 +280,7 @@ fn fuzz_sequence<Session: Owned, Reply: Owned>(
 
   claim if succeeds {
     if result.bug is some(bug) {
-      crashed_with_bug(planned, bug)
+      crashed_with_bug(planned.map(step => step.message), bug)
         and (not result.findings.is_empty() or (old bench.crashes.settled).has(bug))
     } else {
       result.findings.is_empty()
@@ -332,7 +334,7 @@ fn fuzz_sequence<Session: Owned, Reply: Owned>(
   if bench.crashes.waiting.is_empty() { return Fuzzed { bug: crash.bug, findings: [] } }
 
   spec own = bench.crashes.waiting[0]
-  prove crashed_with_bug(planned, crash.bug)
+  prove crashed_with_bug(planned.map(step => step.message), crash.bug)
   prove was_logged(own)
   prove deliver.calls.size == 1 and bench.runs_left == plan.shrink_runs
   prove carries(planned[..own.original.size], own.original)
@@ -526,7 +528,7 @@ fn shrink_finding<Session: Owned, Reply: Owned>(
 
   if finding.status is :met_while_shrinking and bench.runs_left == runs_allowed { return }
   if best is some(found) {
-    finding.messages = messages_of(found.steps)
+    finding.messages = found.messages
     finding.detail = found.detail
   }
 

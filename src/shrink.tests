@@ -22,7 +22,7 @@ fn shrunk(protocol: Protocol, messages: [Message]) -> Text? {
       else panic("the sequence doesn't crash")
     var best: Reproduced? = none
     shrink(edit bench, edit best, steps, crash, (_, _) => :accept, detail => detail)
-    best.map(found => outline(found.steps.map(step => step.message)))
+    best.map(found => outline(found.messages))
   })
 }
 
