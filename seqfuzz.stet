@@ -107,7 +107,7 @@ pub fn Fuzzer.run(
   claim before findings.save_again(finding) { campaign.is_truthful(finding) }
 
   // No other sequence is skipped, no finding is dropped, and each crash is listed under its bug.
-  // `fuzz_sequence` has the claim that `shrink_runs` is kept to, and `shrink_findings` the one that
+  // `fuzz_sequence` has the claim that `shrink_runs` is kept to, and `give_turns` the one that
   // each finding is saved.
   claim if succeeds { campaign.is_complete(plan, result) }
   claim if succeeds { campaign.accounts_for_each_crash(result) }

@@ -10,7 +10,7 @@ import ./crash_log {
   CrashLog, NamedCrash, bug_of, crashed_at_end_of, has_lost_no_crash, has_saved_each_crash,
   is_named, has_logged, is_saved, is_whole, marks_as_interrupted, was_logged,
 }
-import ./findings { Finding, save_again, save_new }
+import ./findings { Finding, Status, save_again, save_new }
 import ./paths { Message, Step, carries, messages_of, trace_path }
 import ./protocol { Protocol, Transition }
 import ./shrink { shrink }
@@ -54,7 +54,7 @@ pub spec fn is_truthful(finding: Finding) -> Bool {
     and has_true_status(finding)
 }
 
-spec fn is_truthful_beyond_original(finding: Finding) -> Bool {
+pub spec fn is_truthful_beyond_original(finding: Finding) -> Bool {
   (is_whole(finding)
       or (crashed_at_end_of(finding.messages, finding.detail)
         and is_named(finding.detail, finding.bug)))
@@ -158,7 +158,7 @@ spec fn have_had_turns(findings: [Finding], own: Finding) -> Bool {
     and every finding in findings { is_in_its_file(finding) }
 }
 
-spec fn were_met(findings: [Finding]) -> Bool {
+spec fn were_met(findings: Deque<Finding>) -> Bool {
   every finding in findings {
     finding.status == :met_while_shrinking and was_logged(finding)
   }
@@ -189,7 +189,7 @@ spec fn may_replace(finding: Finding, replaced: Finding) -> Bool {
 }
 
 // The only run so far has crashed the target with one of these bugs.
-spec fn is_repeat(settled: Set<Text>) -> Bool {
+spec fn has_only_seen_repeat(settled: Set<Text>) -> Bool {
   deliver.calls.size == 1 and any bug_of returned bug { settled.has(bug) }
 }
 
@@ -304,7 +304,7 @@ fn fuzz_sequence<Session: Owned, Reply: Owned>(
 
   // Nothing more is sent until that crash has been saved, and the finished finding is saved too.
   claim before deliver { not has_seen_crash() or save_new returned _ }
-  claim not has_seen_crash() or is_repeat(old bench.crashes.settled) or save_new called
+  claim not has_seen_crash() or has_only_seen_repeat(old bench.crashes.settled) or save_new called
   claim if succeeds and result.findings.first() is some(finding) { is_finished(finding) }
 
   // The same goes for each crash that's met while shrinking, if its bug is new.
@@ -314,9 +314,9 @@ fn fuzz_sequence<Session: Owned, Reply: Owned>(
     has_kept_track(old bench.crashes, bench.crashes, result.findings)
   }
 
-  // `shrink_findings` has the claim that each of these is in its file.
+  // `give_turns` has the claim that each of these is in its file.
   claim if succeeds and not result.findings.is_empty() {
-    any shrink_findings returned findings { identical(findings, result.findings) }
+    any give_turns returned findings { identical(findings, result.findings) }
   }
 
   // It only replaces a file that it made for the same finding, and keeps the bug and the original.
@@ -330,20 +330,19 @@ fn fuzz_sequence<Session: Owned, Reply: Owned>(
   bench.allow_runs(plan.shrink_runs)
   crash = bench.run(steps, :planned, check, name_bug) else return Fuzzed { bug: none, findings: [] }
 
-  // The log gives a repeat no finding.
-  if bench.crashes.waiting.is_empty() { return Fuzzed { bug: crash.bug, findings: [] } }
+  if bench.crashes.is_repeat(crash.bug) { return Fuzzed { bug: crash.bug, findings: [] } }
 
   spec own = bench.crashes.waiting[0]
   prove crashed_with_bug(planned.map(step => step.message), crash.bug)
   prove was_logged(own)
   prove deliver.calls.size == 1 and bench.runs_left == plan.shrink_runs
   prove carries(planned[..own.original.size], own.original)
-  Fuzzed { bug: crash.bug, findings: shrink_findings(edit bench, check, name_bug) }
+  Fuzzed { bug: crash.bug, findings: give_turns(edit bench, check, name_bug) }
 }
 
-// Shrinks the sequence's own finding, which is the only one in the log so far, and then those of
-// the bugs that it meets. It saves each as it ends, and returns them all.
-fn shrink_findings<Session: Owned, Reply: Owned>(
+// Offers a turn to the sequence's own finding, which is the only one in the log so far, and then to
+// those of the bugs that are met on the way, in order. It returns them all.
+fn give_turns<Session: Owned, Reply: Owned>(
   edit bench: Bench<Session, Reply>,
   check: fn(Step, Reply) -> Verdict,
   name_bug: fn(Text) -> Text,
@@ -378,7 +377,7 @@ fn shrink_findings<Session: Owned, Reply: Owned>(
   }
 
   var findings = List<Finding>()
-  while not bench.crashes.waiting.is_empty() {
+  while bench.crashes.take_next() is some(logged) {
     invariant deliver never failed and bench.is_up_to_date(old bench)
     invariant has_kept_track(earlier, bench.crashes, findings)
     invariant have_had_turns(findings, own)
@@ -388,67 +387,19 @@ fn shrink_findings<Session: Owned, Reply: Owned>(
       were_met(bench.crashes.waiting)
     }
 
-    // The bugs that these meet wait for the next pass.
-    batch = bench.crashes.take_waiting()
-    spec taken = batch
-    spec is_first_pass = findings.is_empty()
-    prove if is_first_pass { identical(taken, earlier.waiting) } else { were_met(taken) }
-    for at, logged in take batch {
-      invariant deliver never failed and bench.is_up_to_date(old bench)
-      invariant has_kept_track(earlier, bench.crashes, findings)
-      invariant have_had_turns(findings, own)
-      invariant were_met(bench.crashes.waiting)
-      invariant is_first_pass or were_met(taken)
-      invariant findings.is_empty() == (is_first_pass and at == 0)
-
-      var finding = logged
-      is_own = findings.is_empty()
-      prove if is_own {
-        identical(finding, own)
-      } else {
-        was_logged(finding) and finding.status == :met_while_shrinking
-      }
-
-      if is_own or gets_turn(bench, finding) {
-        finding = finish_finding(edit bench, finding, check, name_bug)
-        prove is_own_or_met(finding, own)
-        prove has_kept_track(earlier, bench.crashes, findings) and were_met(bench.crashes.waiting)
-        if finding.status.settles_bug() { bench.crashes.settle(finding.bug) }
-      }
-
-      prove is_own_or_met(finding, own) and is_in_its_file(finding)
-      prove every bug in bench.crashes.settled {
-        earlier.settled.has(bug)
-          or is_settled(findings, bug)
-          or (finding.bug == bug and finding.status.settles_bug())
-      }
-
-      spec done = findings
-      spec latest = finding
-      findings.push(finding)
-      prove identical(findings[done.size], latest)
-      prove every bug: Text {
-        if is_settled(done, bug) { is_settled(findings, bug) }
-      }
-
-      prove if latest.status.settles_bug() { is_settled(findings, latest.bug) }
-    }
+    finding = take_turn(edit bench, logged, check, name_bug)
+    if finding.status.settles_bug() { bench.crashes.settle(finding.bug) }
+    findings.push(finding)
   }
 
-  prove every finding in findings { is_in_its_file(finding) }
   findings
 }
 
-fn gets_turn<Session: Owned, Reply: Owned>(bench: Bench<Session, Reply>, met: Finding) -> Bool {
-  if bench.crashes.possible_flukes.has(met.bug) { return false }
-  bench.make_way_for_run(:rerun) catch LimitReached(_) { return false }
-  true
-}
-
-// Shrinks a finding from the log, and saves what that comes to.
-fn finish_finding<Session: Owned, Reply: Owned>(
+// Shrinks a finding from the log, and saves and returns what that comes to. A sequence's own always
+// gets its turn. A met bug is left as it is if it may be a fluke, or if no run can begin for it.
+fn take_turn<Session: Owned, Reply: Owned>(
   edit bench: Bench<Session, Reply>,
-  logged: Finding,
+  take logged: Finding,
   check: fn(Step, Reply) -> Verdict,
   name_bug: fn(Text) -> Text,
 ) -> Finding {
@@ -458,12 +409,12 @@ fn finish_finding<Session: Owned, Reply: Owned>(
   }
 
   claim if succeeds {
-    is_same_crash(logged, result) and is_truthful_beyond_original(result)
+    is_same_crash(old logged, result) and is_truthful_beyond_original(result)
   }
 
   claim if succeeds {
     if result.status is :met_while_shrinking {
-      identical(result, logged)
+      identical(result, old logged)
     } else {
       is_finished(result) and is_in_its_file(result)
     }
@@ -479,64 +430,22 @@ fn finish_finding<Session: Owned, Reply: Owned>(
       and (identical(replaced, logged) or was_logged(replaced))
   }
 
-  var finding = copy logged
-  shrink_finding(edit bench, edit finding, check, name_bug)
-  if finding.status is :met_while_shrinking {
-    finding
-  } else {
-    bench.crashes.update(finding, logged)
-  }
-}
+  is_met = logged.status == :met_while_shrinking
+  if is_met {
+    if bench.crashes.possible_flukes.has(logged.bug) { return logged }
 
-// Shrinks a finding that has only its original so far, and gives it the status that it ends with.
-// A met bug is left waiting if the time is up before its first run.
-fn shrink_finding<Session: Owned, Reply: Owned>(
-  edit bench: Bench<Session, Reply>,
-  edit finding: Finding,
-  check: fn(Step, Reply) -> Verdict,
-  name_bug: fn(Text) -> Text,
-) {
-  proved require is_whole(finding)
-  claim may_replace(finding, old finding)
-  claim if succeeds {
-    deliver never failed
-      and has_logged(old bench.crashes, bench.crashes)
-      and finding.status is not (:unfinished | :interrupted)
-      and is_truthful_beyond_original(finding)
+    // Thousands may be waiting when a limit is reached, so this comes before any work on one.
+    bench.make_way_for_run(:rerun) catch LimitReached(_) { return logged }
   }
 
-  claim if succeeds and finding.status is :met_while_shrinking {
-    identical(finding, old finding) and deliver never called
-  }
-
-  claim bench.is_up_to_date(old bench)
-  claim before deliver(protocol: followed) { (old bench).may_send(followed) }
-  claim save_new failed _ or has_saved_each_crash(old bench.crashes.bugs)
-  claim before save_new(finding: met) { is_truthful(met) }
-  claim before save_again(marked, logged) { marks_as_interrupted(marked, logged) }
-
-  steps = trace_path(bench.protocol, finding.original) catch _ {
-    panic("only a legal path is ever sent")
-  }
-
-  crash = NamedCrash { at: steps.size - 1, detail: finding.original_detail, bug: finding.bug }
   runs_allowed = bench.runs_left
-  var best: Reproduced? = none, is_out_of_runs = false
-  shrink(edit bench, edit best, steps, crash, check, name_bug) catch LimitReached(_) {
-    is_out_of_runs = true
+  var finding = copy logged
+  status = shrink(edit bench, edit finding, check, name_bug) catch LimitReached(_) {
+    // The time can also run out while its first run is being prepared.
+    if is_met and bench.runs_left == runs_allowed { return logged }
+    Status.out_of_runs
   }
 
-  if finding.status is :met_while_shrinking and bench.runs_left == runs_allowed { return }
-  if best is some(found) {
-    finding.messages = found.messages
-    finding.detail = found.detail
-  }
-
-  finding.status = if is_out_of_runs {
-    :out_of_runs
-  } else if best is none {
-    :not_reproduced
-  } else {
-    :shrunk
-  }
+  finding.status = status
+  bench.crashes.update(finding, logged)
 }

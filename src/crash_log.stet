@@ -23,7 +23,7 @@ pub type CrashLog {
   // they were first saved. Its own is first.
   pub readonly seed: Int = 0,
   pub readonly index: Size = 0,
-  pub readonly waiting: List<Finding> = [],
+  pub readonly waiting: Deque<Finding> = Deque(),
   pub readonly possible_flukes: Set<Text> = Set(),  // The bugs that were first met in a rerun.
   // The number in the last of their names. Each try at a name waits for the disk, and there may be
   // thousands, so the search for a free one goes on from here.
@@ -112,14 +112,13 @@ pub fn CrashLog.new(folder: grants.Writable) -> CrashLog { CrashLog { folder } }
 pub fn CrashLog.begin(edit self, seed: Int, index: Size) {
   @seed = seed
   @index = index
-  @waiting = []
+  @waiting.clear()
   @possible_flukes.clear()
   @last_number = 0
 }
 
-// They're moved out and not copied, since thousands of long ones may be waiting when the time is
-// up.
-pub fn CrashLog.take_waiting(edit self) -> List<Finding> { replace(edit @waiting, []) }
+// It's moved out and not copied, since thousands of long ones may be waiting when the time is up.
+pub fn CrashLog.take_next(edit self) -> Finding? { @waiting.pop_front() }
 
 // Saves a finding in place of what it was earlier, and returns it with the file that it's now in.
 pub fn CrashLog.update(edit self, take finding: Finding, earlier: Finding) -> Finding {
@@ -137,11 +136,14 @@ pub fn CrashLog.update(edit self, take finding: Finding, earlier: Finding) -> Fi
 
 pub fn CrashLog.settle(edit self, bug: Text) { @settled.add(bug) }
 
+// Whether one of the plan's sequences that crashes with this bug goes without a finding.
+pub fn CrashLog.is_repeat(self, bug: Text) -> Bool { @settled.has(bug) }
+
 // A new bug always gets a finding. A known one only does if it has crashed one of the plan's
-// sequences and isn't settled, which gives a flaky bug another chance.
+// sequences and isn't a repeat, which gives a flaky bug another chance.
 pub fn CrashLog.record(edit self, sent: [Step], detail: Text, bug: Text, purpose: Purpose) {
   is_own = purpose == :planned
-  if @bugs.has(bug) and (not is_own or @settled.has(bug)) { return }
+  if @bugs.has(bug) and (not is_own or @is_repeat(bug)) { return }
   messages = messages_of(sent)
   var finding = Finding {
     seed: @seed,
@@ -158,7 +160,7 @@ pub fn CrashLog.record(edit self, sent: [Step], detail: Text, bug: Text, purpose
   as_cleanup(() => save_new(edit finding, @folder, edit @last_number))
   mark_if_canceled(finding, @folder, edit @last_number)
   @bugs.add(bug)
-  @waiting.push(finding)
+  @waiting.push_back(finding)
   if purpose == :rerun { @possible_flukes.add(bug) }
 }
 

@@ -1,9 +1,13 @@
-// Shrinks a sequence that crashes the target, by running the candidates that a search chooses.
+// Shrinks a finding, by running the candidates that a search chooses.
 
 import ./bench { Bench, LimitReached, Reproduced, fails_to_confirm, was_rerun }
-import ./crash_log { NamedCrash, crashed_at_end_of, has_logged, has_saved_each_crash, is_named }
-import ./findings { save_new }
-import ./paths { Step, carries, is_legal }
+import ./campaign { is_truthful, is_truthful_beyond_original }
+import ./crash_log {
+  NamedCrash, crashed_at_end_of, has_logged, has_saved_each_crash, is_named, is_whole,
+  marks_as_interrupted,
+}
+import ./findings { Finding, Status, save_again, save_new }
+import ./paths { Step, carries, is_legal, trace_path }
 import ./search { Search }
 import ./transport { Verdict, deliver }
 
@@ -14,18 +18,16 @@ spec fn is_confirmed(found: Reproduced) -> Bool {
     and is_named(found.detail, found.bug)
 }
 
-// Looks for a smaller sequence with the crash's bug, and fails with `LimitReached` if that takes
-// more runs or time than the bench has left. Either way, `best` is the smallest that a rerun has
-// confirmed. It stays none if not even the original was.
+// Shrinks a finding that has only its original so far, and returns the status that it has earned,
+// or fails with `LimitReached` if that takes more runs or time than the bench has left. Either way,
+// the finding then has the smallest messages that a rerun has confirmed, and their detail.
 pub fn shrink<Session: Owned, Reply: Owned>(
   edit bench: Bench<Session, Reply>,
-  edit best: Reproduced?,
-  original: [Step],
-  crash: NamedCrash,
+  edit finding: Finding,
   check: fn(Step, Reply) -> Verdict,
   name_bug: fn(Text) -> Text,
-) {
-  proved require best is none and is_legal(bench.protocol, original) and crash.at < original.size
+) -> Status {
+  proved require is_whole(finding)
   claim if succeeds or fails LimitReached(_) {
     deliver never failed and has_logged(old bench.crashes, bench.crashes)
   }
@@ -33,30 +35,44 @@ pub fn shrink<Session: Owned, Reply: Owned>(
   claim bench.is_up_to_date(old bench)
   claim before deliver(protocol: followed) { (old bench).may_send(followed) }
   claim save_new failed _ or has_saved_each_crash(old bench.crashes.bugs)
-  claim if (succeeds or fails LimitReached(_)) and best is some(found) {
-    found.messages.size <= crash.at + 1
-      and found.bug == crash.bug
-      and was_rerun(found)
-      and (is_confirmed(found)
-        or (carries(original[..crash.at + 1], found.messages) and found.detail == crash.detail))
+  claim before save_new(finding: met) { is_truthful(met) }
+  claim before save_again(marked, logged) { marks_as_interrupted(marked, logged) }
+
+  claim identical(finding, Finding {
+    ..old finding,
+    messages: finding.messages,
+    detail: finding.detail,
+  })
+
+  claim if succeeds {
+    result is (:shrunk | :not_reproduced)
+      and is_truthful_beyond_original(Finding { ..finding, status: result })
   }
 
-  claim if succeeds and best is none {
-    any deliver(steps: sent) returned run {
-      identical(sent, original[..crash.at + 1]) and fails_to_confirm(run, crash.bug)
-    }
+  claim if fails LimitReached(_) {
+    is_truthful_beyond_original(Finding { ..finding, status: :out_of_runs })
   }
 
-  best = bench.reproduce(original, crash, check, name_bug) else return
-  var search = Search.new(bench.protocol, copy original[..crash.at + 1])
+  original = trace_path(bench.protocol, finding.original) catch _ {
+    panic("only a legal path is ever sent")
+  }
+
+  crash = NamedCrash { at: original.size - 1, detail: finding.original_detail, bug: finding.bug }
+  rerun = bench.reproduce(original, crash, check, name_bug) else return :not_reproduced
+  finding.detail = rerun.detail
+
+  var search = Search.new(bench.protocol, original)
   while search.next_candidate() is some(candidate) {
-    if try_candidate(edit bench, candidate, crash.bug, check, name_bug) is some(found) {
+    if try_candidate(edit bench, candidate, finding.bug, check, name_bug) is some(found) {
       search.adopt(candidate, found.messages.size)
-      best = found
+      finding.messages = found.messages
+      finding.detail = found.detail
     } else {
       search.reject()
     }
   }
+
+  :shrunk
 }
 
 // Returns the part of the candidate that crashes the target with this bug, if a rerun confirms

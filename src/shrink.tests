@@ -2,7 +2,7 @@ import grants
 import runs
 import system { FakeDisk }
 import ../seqfuzz { Bug, FakeTarget, Trigger, fake_transport }
-import ./paths { Message, trace_path }
+import ./paths { Message }
 import ./transport { Outcome, Transport }
 import ./protocol { Field, Kind, Protocol, Transition }
 import ./samples { file_server, login, outline, plain, write }
@@ -11,19 +11,22 @@ with seqfuzz
 with Fs, Disk, FileInfo, FileControl = FakeDisk.new()
 
 // Sends the messages, which have to crash the target, and shrinks them.
+fn shrunk_by<Session: Owned, Reply: Owned>(
+  transport: Transport<Session, Reply>,
+  protocol: Protocol,
+  messages: [Message],
+) -> Text? {
+  folder = grants.fake_folder()
+  var bench = Bench.new(protocol, transport, folder)
+  bench.allow_runs(Size.largest())
+  _ = bench.run(trace_path(protocol, messages), :planned, (_, _) => :accept, detail => detail)
+  var finding = bench.crashes.take_next() else panic("the sequence doesn't crash")
+  status = shrink(edit bench, edit finding, (_, _) => :accept, detail => detail)
+  if status == :shrunk { outline(finding.messages) } else { none }
+}
+
 fn shrunk(protocol: Protocol, messages: [Message]) -> Text? {
-  runs.keeping(() => {
-    transport = fake_transport()
-    folder = grants.fake_folder()
-    var bench = Bench.new(protocol, transport, folder)
-    bench.allow_runs(Size.largest())
-    steps = trace_path(protocol, messages)
-    crash = bench.run(steps, :planned, (_, _) => :accept, detail => detail)
-      else panic("the sequence doesn't crash")
-    var best: Reproduced? = none
-    shrink(edit bench, edit best, steps, crash, (_, _) => :accept, detail => detail)
-    best.map(found => outline(found.messages))
-  })
+  runs.keeping(() => shrunk_by(fake_transport(), protocol, messages))
 }
 
 fn crash_after(kinds: [Str]) {
@@ -130,22 +133,17 @@ fn crash_if_just_ahead(message: Message) -> Outcome<Int> {
 }
 
 test "two fields that must stay close don't keep it going forever" {
-  protocol = wide_protocol(["a", "b"])
-  steps = trace_path(protocol, [
-    Message { kind: "set", fields: Map.of_pairs([("a", (1 << 62) - 1), ("b", (1 << 62) - 2)]) },
-  ])
+  close = Message {
+    kind: "set",
+    fields: Map.of_pairs([("a", (1 << 62) - 1), ("b", (1 << 62) - 2)]),
+  }
+
   runs.keeping(() => {
     transport = Transport<Int, Int> {
       open: () => 0,
       send: (edit _, message) => crash_if_just_ahead(message),
     }
 
-    folder = grants.fake_folder()
-    var bench = Bench.new(protocol, transport, folder)
-    bench.allow_runs(Size.largest())
-    crash = NamedCrash { at: 0, detail: "in the window", bug: "in the window" }
-    var best: Reproduced? = none
-    shrink(edit bench, edit best, steps, crash, (_, _) => :accept, detail => detail)
-    expect best is not none
+    expect shrunk_by(transport, wide_protocol(["a", "b"]), [close]) is not none
   })
 }
