@@ -13,9 +13,12 @@ import ./src/cancels
 import ./src/crash_log
 import ./src/findings
 import ./src/paths
+import ./src/plans
 import ./src/protocol
+import ./src/reports as report
 import ./src/timer
 import ./src/transport
+import ./src/truth
 import ./src/walk
 
 pub type Field = protocol.Field
@@ -36,9 +39,9 @@ pub type Run = transport.Run
 pub type Crash = transport.Crash
 pub type Rejection = transport.Rejection
 
-pub type Count = campaign.Count
-pub type Plan = campaign.Plan
-pub type Report = campaign.Report
+pub type Count = plans.Count
+pub type Plan = plans.Plan
+pub type Report = report.Report
 pub type Finding = findings.Finding
 pub type Status = findings.Status
 pub type FoundBug = bug_list.FoundBug
@@ -100,21 +103,21 @@ pub fn Fuzzer.run(
   // its original, has crashed the target with its bug when it was rerun, and has a detail that its
   // messages gave.
   claim if succeeds {
-    every finding in result.findings { campaign.is_truthful(finding) }
+    every finding in result.findings { truth.is_truthful(finding) }
   }
 
-  claim before findings.save_new(finding) { campaign.is_truthful(finding) }
-  claim before findings.save_again(finding) { campaign.is_truthful(finding) }
+  claim before findings.save_new(finding) { truth.is_truthful(finding) }
+  claim before findings.save_again(finding) { truth.is_truthful(finding) }
 
   // No other sequence is skipped, no finding is dropped, and each crash is listed under its bug.
   // `fuzz_sequence` has the claim that `shrink_runs` is kept to, and `give_turns` the one that
   // each finding is saved.
-  claim if succeeds { campaign.is_complete(plan, result) }
-  claim if succeeds { campaign.accounts_for_each_crash(result) }
+  claim if succeeds { report.is_complete(plan, result) }
+  claim if succeeds { report.accounts_for_each_crash(result) }
   claim never uses transport.deliver except [campaign.fuzz_sequence]
 
   // A transition is unsent just when no run sent it.
-  claim if succeeds { campaign.lists_unsent(@protocol, result) }
+  claim if succeeds { report.lists_unsent(@protocol, result) }
 
   // Nothing removes or overwrites a saved crash. The application's own code may use files of its
   // own.

@@ -1,7 +1,6 @@
 // Shrinks a finding, by running the candidates that a search chooses.
 
-import ./bench { Bench, LimitReached, Reproduced, fails_to_confirm, was_rerun }
-import ./campaign { is_truthful, is_truthful_beyond_original }
+import ./bench { Bench, LimitReached, Reproduced, was_rerun }
 import ./crash_log {
   NamedCrash, crashed_at_end_of, has_logged, has_saved_each_crash, is_named, is_whole,
   marks_as_interrupted,
@@ -10,6 +9,7 @@ import ./findings { Finding, Status, save_again, save_new }
 import ./paths { Step, carries, is_legal, trace_path }
 import ./search { Search }
 import ./transport { Verdict, deliver }
+import ./truth { is_truthful, is_truthful_beyond_original }
 
 // Its messages crashed the target with its detail and bug, and a rerun confirmed that.
 spec fn is_confirmed(found: Reproduced) -> Bool {
