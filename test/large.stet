@@ -3,25 +3,9 @@
 import grants
 import io
 import runs
-import seqfuzz {
-  Field, Fuzzer, Kind, Message, Outcome, Plan, Protocol, Report, Transition, Transport,
-}
+import seqfuzz { Field, Fuzzer, Message, Outcome, Plan, Protocol, Report, Transport }
 import tasks
-
-const kind_count = 10
-
-// Every kind of message is legal in every state, and moves that many states around a ring.
-fn ring(state_count: Size) -> Protocol {
-  states = List.filled_by(state_count, state => "s{state}")
-  fields = [Field { name: "n", low: Int.min_value(), high: Int.max_value() }].list()
-  kinds = List.filled_by(kind_count, kind => Kind { name: "k{kind}", fields })
-  transitions = List.filled_by(state_count * kind_count, at => {
-    (state, kind) = (at / kind_count, at % kind_count)
-    Transition { from: states[state], kind: "k{kind}", to: states[(state + kind) % state_count] }
-  })
-
-  Protocol.new(states, "s0", kinds, transitions)
-}
+import ./ring { ring }
 
 // The target crashes once it has had this many messages with a positive value.
 fn send(edit count: Int, message: Message, capacity: Int, has_address: Bool) -> Outcome<Int> {
@@ -72,7 +56,8 @@ fn expect_to_stop_in_time(protocol: Protocol, capacity: Int) {
 }
 
 fn main() {
-  protocol = ring(100)
+  field = Field { name: "n", low: Int.min_value(), high: Int.max_value() }
+  protocol = ring(state_count: 100, kind_count: 10, field)
 
   // A million messages that crash nothing.
   quiet = fuzz(protocol, Plan { seed: 1, sequences: 1000, length: 1000 }, 1001)

@@ -3,22 +3,8 @@
 import grants
 import io
 import runs
-import seqfuzz { Field, Fuzzer, Kind, Message, Outcome, Plan, Protocol, Transition, Transport }
-
-const state_count = 40
-const kind_count = 256
-
-fn ring() -> Protocol {
-  states = List.filled_by(state_count, state => "s{state}")
-  fields = [Field { name: "v", low: 0, high: 65535 }].list()
-  kinds = List.filled_by(kind_count, kind => Kind { name: "k{kind}", fields })
-  transitions = List.filled_by(state_count * kind_count, at => {
-    (state, kind) = (at / kind_count, at % kind_count)
-    Transition { from: states[state], kind: "k{kind}", to: states[(state + kind) % state_count] }
-  })
-
-  Protocol.new(states, "s0", kinds, transitions)
-}
+import seqfuzz { Field, Fuzzer, Message, Outcome, Plan, Transport }
+import ./ring { ring }
 
 // The detail quotes the total, so nearly every candidate meets a new bug.
 fn send(edit total: Int, message: Message) -> Outcome<Int> {
@@ -29,7 +15,7 @@ fn send(edit total: Int, message: Message) -> Outcome<Int> {
 }
 
 fn main() {
-  protocol = ring()
+  protocol = ring(state_count: 40, kind_count: 256, Field { name: "v", low: 0, high: 65535 })
   for seed in 1..=3 {
     start = Clock.monotonic()
     report = runs.keeping(() => {
