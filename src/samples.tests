@@ -35,6 +35,15 @@ pub fn file_server() -> Protocol {
   )
 }
 
+// There's one state, and one kind of message.
+pub fn protocol_of(kind: Str, fields: List<Field> = []) -> Protocol {
+  transition = Transition { from: "on", kind, to: "on" }
+  Protocol.new(["on"], "on", [Kind { name: kind, fields }], [transition])
+}
+
+pub const ping_protocol = protocol_of("ping")
+pub const set_protocol = protocol_of("set", [Field { name: "v", low: 0, high: 1000 }])
+
 pub fn plain(kind: Str) -> Message { Message { kind } }
 
 pub fn login(user: Int) -> Message {
@@ -44,6 +53,8 @@ pub fn login(user: Int) -> Message {
 pub fn write(size: Int, offset: Int = 0) -> Message {
   Message { kind: "write", fields: Map.of_pairs([("size", size), ("offset", offset)]) }
 }
+
+pub fn set(v: Int) -> Message { Message { kind: "set", fields: Map.of_pairs([("v", v)]) } }
 
 // Describes messages in one line, as in "login(1) open write(200,0)".
 pub fn outline(messages: [Message]) -> Text {

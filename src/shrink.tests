@@ -2,10 +2,11 @@ import grants
 import runs
 import system { FakeDisk }
 import ../seqfuzz { Bug, FakeTarget, Trigger, fake_transport }
+import ../tests/targets { crash_after, crash_on }
 import ./paths { Message }
 import ./transport { Outcome, Transport }
 import ./protocol { Field, Kind, Protocol, Transition }
-import ./samples { file_server, login, outline, plain, write }
+import ./samples { file_server, login, outline, plain, protocol_of, write }
 
 with seqfuzz
 with Fs, Disk, FileInfo, FileControl = FakeDisk.new()
@@ -27,10 +28,6 @@ fn shrunk_by<Session: Owned, Reply: Owned>(
 
 fn shrunk(protocol: Protocol, messages: [Message]) -> Text? {
   runs.keeping(() => shrunk_by(fake_transport(), protocol, messages))
-}
-
-fn crash_after(kinds: [Str]) {
-  FakeTarget.bugs = [Bug { detail: "boom", triggers: kinds.map(kind => Trigger { kind }) }]
 }
 
 fn long_session() -> List<Message> {
@@ -79,10 +76,6 @@ test "a candidate that crashes only once isn't adopted" {
   expect shrunk(file_server(), long_session()) == outline(long_session())
 }
 
-fn crash_on(kind: Str, fields: [Field]) {
-  FakeTarget.bugs = [Bug { detail: "boom", triggers: [Trigger { kind, fields }] }]
-}
-
 test "each value goes as near to zero as the crash and its range allow" {
   crash_on("write", [
     Field { name: "size", low: 1000, high: 4096 },
@@ -107,13 +100,7 @@ test "a simpler value can crash the target sooner, but is only taken if the bug 
 
 // One kind of message, with the widest fields that there can be.
 fn wide_protocol(names: [Str]) -> Protocol {
-  fields = names.map(name => Field { name, low: Int.min_value(), high: Int.max_value() })
-  Protocol.new(
-    ["on"],
-    "on",
-    [Kind { name: "set", fields }],
-    [Transition { from: "on", kind: "set", to: "on" }],
-  )
+  protocol_of("set", names.map(name => Field { name, low: Int.min_value(), high: Int.max_value() }))
 }
 
 test "the search finds the exact edge of a crash, anywhere in an Int" (edge: Int) {
