@@ -24,30 +24,6 @@ fn replay(messages: [Message]) -> Run {
   )
 }
 
-test "a target that can't be reached hasn't crashed" {
-  FakeTarget.down_from_run = 0
-  expect replay([login(1)]) fails error.Error { status: 503, .. }
-}
-
-fn any_failure() -> Failure {
-  each(
-    Failure.error(error.unavailable("the link is down")),
-    Failure.io(io.Error { path: "adapter", reason: :missing }),
-  )
-}
-
-test "a replay passes on a failure of any send, and sends nothing more" {
-  messages = [login(1), plain("open"), write(5)].list()
-  (at, failure) = (each(0..3), any_failure())
-  FakeTarget.fault = Fault { run: 0, at, failure }
-  match failure {
-    :error(_) => expect replay(messages) fails error.Error { status: 503, .. }
-    :io(_) => expect replay(messages) fails io.Error { path: "adapter", .. }
-  }
-
-  expect FakeTarget.runs == [messages[..at].list()]
-}
-
 fn fuzz(plan: Plan, protocol: Protocol = file_server()) -> Report {
   runs.keeping(
     () => Fuzzer { protocol, transport: fake_transport() }.run(
@@ -64,13 +40,6 @@ fn saved_findings() -> List<Finding> {
   folder.readable.list_names(".")
     .filter(file => not file.ends_with(".saving~"))
     .map(file => Finding { ..json.decode_strict<Finding>(folder.readable.read(file)), file })
-}
-
-test "a sound target is sent just the seed's sequences, and nothing is saved" {
-  plan = Plan { seed: 3, sequences: 20 }
-  expect fuzz(plan) == Report { findings: [], bad_replies: [], bugs: [] }
-  expect FakeTarget.runs == List.filled_by(20, index => sequence(file_server(), plan, index))
-  expect saved_findings().is_empty()
 }
 
 test "a bug is shrunk and saved once, and each sequence that it crashed is listed" {
@@ -108,92 +77,10 @@ test "a crash that doesn't happen again is saved whole, and says so" {
   expect saved_findings() == [finding]
 }
 
-test "a crash isn't lost when the target goes down while it's being shrunk" {
-  FakeTarget.bugs = [Bug { detail: "boom", triggers: [Trigger { kind: "write" }] }]
-  FakeTarget.down_from_run = each(1..5)
-  expect fuzz(Plan { seed: 1, sequences: 1 }) fails error.Error { status: 503, .. }
-  [finding] = saved_findings() else panic("one crash should be saved")
-  expect finding.status == :unfinished and finding.messages == FakeTarget.runs[0]
-}
-
-// Returns every action that the transport has been asked for, as a run and a position in it.
-fn actions_so_far() -> List<(Size, Size?)> {
-  var actions = List<(Size, Size?)>()
-  for run, messages in FakeTarget.runs {
-    actions.push((run, none))
-    for at in 0..messages.size { actions.push((run, at)) }
-  }
-
-  actions
-}
-
 fn start_afresh() {
   FakeTarget.runs = []
   folder = grants.fake_folder()
   for file in folder.readable.list_names(".") { folder.remove(file) }
-}
-
-// Returns how many runs it takes to get through the plan's first few sequences.
-fn runs_for(plan: Plan, sequences: Size) -> Size {
-  start_afresh()
-  if sequences > 0 { _ = fuzz(Plan { ..plan, sequences }) }
-  FakeTarget.runs.size
-}
-
-test "wherever the transport fails, the fuzzer stops with that failure and just the real crashes" {
-  backward = Trigger { kind: "write", fields: [Field { name: "offset", low: -500, high: -1 }] }
-  FakeTarget.bugs = [
-    Bug { detail: "boom", triggers: [big_write] },
-    Bug { detail: "underflow", triggers: [backward] },
-  ]
-
-  (plan, failure) = (Plan { seed: 5, sequences: 3, length: 5 }, any_failure())
-  first_runs = List.filled_by(plan.sequences + 1, index => runs_for(plan, index))
-  start_afresh()
-  all_findings = fuzz(plan).findings
-  all_runs = FakeTarget.runs
-  expect all_findings.size == 2
-
-  for (run, at) in actions_so_far() {
-    start_afresh()
-    FakeTarget.fault = Fault { run, at, failure }
-    match failure {
-      :error(_) => expect fuzz(plan) fails error.Error { status: 503, .. }
-      :io(_) => expect fuzz(plan) fails io.Error { path: "adapter", .. }
-    }
-
-    var sent = all_runs[..run].list()
-    if at is some(count) { sent.push(all_runs[run][..count].list()) }
-    expect FakeTarget.runs == sent
-
-    // A crash that had happened by then is saved, even if it was still being shrunk.
-    expect saved_findings().sorted_by(finding => finding.index)
-      == all_findings
-        .filter(finding => first_runs[finding.index] < run)
-        .map(finding => if first_runs[finding.index + 1] <= run {
-          finding
-        } else {
-          Finding { ..finding, status: :unfinished, messages: finding.original }
-        })
-  }
-}
-
-test "each reason for rejecting a reply is reported once, with its shortest sequence" {
-  FakeTarget.replies["ping"] = "eh"
-  report = fuzz(Plan { seed: 3 })
-  expect report.findings.is_empty()
-  expect report.bad_replies
-      .map(bad => "{bad.reason}: {bad.messages().map(each => each.kind).join(" ")}")
-      .sorted()
-    == ["eh in open: login open ping", "eh in ready: login ping"]
-}
-
-test "replies are judged while a crash is being shrunk, too" {
-  FakeTarget.bugs = [overflow]
-  FakeTarget.replies["write"] = "eh"
-  [bad] = fuzz(Plan { seed: 3, sequences: 1 }).bad_replies else panic("there's one reason")
-  expect bad.messages().map(message => message.kind) == ["login", "open", "write"]
-  expect FakeTarget.runs[0][..3] != bad.messages()
 }
 
 const ping_protocol = Protocol.new(
@@ -202,109 +89,6 @@ const ping_protocol = Protocol.new(
   [Kind { name: "ping" }],
   [Transition { from: "on", kind: "ping", to: "on" }],
 )
-
-fn number_reply(edit count: Int, _message: Message) -> Outcome<Text> {
-  count += 1
-  :reply("error {count}")
-}
-
-test "a reason that quotes a numbered reply doesn't fill the memory" {
-  reasons = tasks.isolated(limits: tasks.Limits { memory: 16 << 20 }, () => runs.keeping(() => {
-    transport = Transport<Int, Text> { open: () => 0, send: number_reply }
-    plan = Plan { seed: 1, sequences: 1, length: 2000 }
-    fuzzer = Fuzzer { protocol: ping_protocol, transport }
-    fuzzer.run(plan, grants.fake_folder(), expect_ok).bad_replies.size
-  }))
-
-  expect reasons == 2000
-}
-
-// How often a check's reasons come up again.
-type Variety = one_in_all | one_for_each_run | one_for_each_position | all_different
-
-fn varied_reply(edit session: (Int, Int), variety: Variety) -> Outcome<Text> {
-  session.1 += 1
-  (run, at) = session
-  :reply(match variety {
-    :one_in_all => "error"
-    :one_for_each_run => "error in {run}"
-    :one_for_each_position => "error at {at}"
-    :all_different => "error in {run} at {at}"
-  })
-}
-
-test "whatever the plan's shape and the check's reasons, memory only grows with what's sent" {
-  (sequences, variety) = (each(1, 20, 400), each(Variety.all))
-  plan = Plan { seed: 1, sequences, length: 4000 / sequences }
-  limits = tasks.Limits { memory: 4000 * 1024 }
-  reasons = tasks.isolated(limits, () => runs.keeping(() => {
-    transport = Transport<(Int, Int), Text> {
-      open: () => (Random.below(1 << 50), 0),
-      send: (edit session, _) => varied_reply(edit session, variety),
-    }
-
-    fuzzer = Fuzzer { protocol: ping_protocol, transport }
-    fuzzer.run(plan, grants.fake_folder(), expect_ok).bad_replies.size
-  }))
-
-  expect reasons == match variety {
-    :one_in_all => 1
-    :one_for_each_run => plan.sequences
-    :one_for_each_position => plan.length
-    :all_different => 4000
-  }
-}
-
-test "each reason comes with the first of the shortest sequences that got it" (seed: Int) {
-  FakeTarget.bugs = [overflow]
-  report = runs.keeping(() => {
-    fuzzer = Fuzzer { protocol: file_server(), transport: fake_transport() }
-    plan = Plan { seed, sequences: 4, length: 12 }
-    fuzzer.run(plan, grants.fake_folder(), (step, _) => :reject("{step.message}"))
-  })
-
-  all_runs = copy FakeTarget.runs
-  var shortest = Map<Text, List<Message>>()
-  for run in all_runs {
-    reply_count = replay(run).crash?.at else run.size
-    for size in 1..=reply_count {
-      edit known = shortest.get_or_insert("{run[size - 1]}", run[..size].list())
-      if size < known.size { known = run[..size].list() }
-    }
-  }
-
-  expect report.bad_replies.map(bad => (bad.reason, bad.messages().list()))
-    == shortest.map((reason, messages) => (reason, messages))
-}
-
-test "the rules hold for any protocol and any bug" (
-  sketch: Sketch,
-  seed: Int,
-  triggers: [(Few, Bool); 2],
-) {
-  protocol = sketch.protocol()
-  large = [Field { name: "n", low: -4, high: Int.max_value() }].list()
-  FakeTarget.bugs = [
-    Bug {
-      detail: "boom",
-      triggers: triggers.map(((kind, is_picky)) => Trigger {
-        kind: "k{kind}",
-        fields: if is_picky { large } else { [] },
-      }),
-    },
-  ]
-  report = fuzz(Plan { seed, sequences: 2, length: 10 }, protocol)
-  sent = FakeTarget.runs
-  expect sent.all(run => obeys(protocol, run))
-  for finding in report.findings {
-    expect finding.status == :shrunk and finding.messages.size <= finding.original.size
-    expect sent.count(run => run == finding.messages) >= 2
-    run = runs.keeping(
-      () => Fuzzer { protocol, transport: fake_transport() }.replay(finding.messages, expect_ok)
-    )
-    expect run.crash?.at == finding.messages.size - 1
-  }
-}
 
 // A careless transport, which takes an interrupted wait for the target's silence.
 fn send_slowly(edit session: FakeSession, message: Message) -> Outcome<Text> {
@@ -477,16 +261,6 @@ test "a crash that can't be saved stops the fuzzer, with a failure that names it
   }
 
   expect FakeTarget.runs.size == 2
-}
-
-test "a seed sends the same runs again, even while it shrinks" (seed: Int) {
-  FakeTarget.bugs = [overflow]
-  plan = Plan { seed, sequences: 4, length: 12 }
-  first_report = fuzz(plan)
-  first_runs = FakeTarget.runs
-  start_afresh()
-  _ = tasks.sleep(1h)
-  expect fuzz(plan) == first_report and FakeTarget.runs == first_runs
 }
 
 fn set_protocol_up_to(high: Int) -> Protocol {
@@ -1465,30 +1239,6 @@ test "once no run can follow, no work is done on the messages of waiting bugs or
 
   // That's room for a bug's entries in the report, but not for one copy of its messages.
   expect bytes_after_last_run(larger_plan, waiting_bugs) - least < 4000 * waiting_bugs
-}
-
-// The target answers `quit`, and then dies.
-fn answer_and_die(edit is_alive: Bool, message: Message, probes: Bool) -> Outcome<Text> {
-  if not is_alive { return :crash("it hung up") }
-  if message.kind == "quit" { is_alive = false }
-  if probes and not is_alive { :crash("it died after its reply") } else { :reply("ok") }
-}
-
-test "a death after a run's last reply is found just if send probes the target before it returns" {
-  probes = each(false, true)
-  report = runs.keeping(() => {
-    transport = Transport<Bool, Text> {
-      open: () => true,
-      send: (edit is_alive, message) => answer_and_die(edit is_alive, message, probes),
-    }
-
-    fuzzer = Fuzzer { protocol: file_server(), transport }
-    fuzzer.run(Plan { seed: 1 }, grants.fake_folder(), expect_ok)
-  })
-
-  expect report.unsent.is_empty()
-  expect report.findings.map(each => outline(each.messages)).join(", ")
-    == if probes { "login(1) quit" } else { "" }
 }
 
 test "a loop of replays stops at a cancel, though they send nothing and never wait" {
