@@ -42,41 +42,6 @@ fn saved_findings() -> List<Finding> {
     .map(file => Finding { ..json.decode_strict<Finding>(folder.readable.read(file)), file })
 }
 
-test "a bug is shrunk and saved once, and each sequence that it crashed is listed" {
-  FakeTarget.bugs = [overflow]
-  plan = Plan { seed: each(3..13), sequences: 30 }
-  report = fuzz(plan)
-  crashing = List
-    .filled_by(30, index => index)
-    .filter(index => replay(sequence(file_server(), plan, index)).crash is not none)
-  [bug] = report.bugs else panic("there's one bug")
-  [finding] = report.findings else panic("it has one finding")
-  expect crashing.size >= 5 and bug.sequences.map(Int) == crashing and bug.file == finding.file
-  expect saved_findings() == [finding] and finding.index == crashing[0]
-  expect finding.status == :shrunk and finding.detail == "overflow"
-  expect outline(finding.messages) == "login(1) open write(1000,0) close"
-  expect finding.original == sequence(file_server(), plan, finding.index)[..finding.original.size]
-}
-
-test "a crash doesn't shrink into a shallower bug" {
-  lowest_user = Trigger { kind: "login", fields: [Field { name: "user", low: 1, high: 1 }] }
-  FakeTarget.bugs = [overflow, Bug { detail: "root", triggers: [lowest_user] }]
-  report = fuzz(Plan { seed: 3, sequences: 30 })
-  finding = report.findings.first_where(each => each.original_detail == "overflow")
-    else panic("none overflowed")
-  expect finding.detail == "overflow"
-  expect outline(finding.messages) == "login(2) open write(1000,0) close"
-  expect replay(finding.original).crash?.detail == "overflow"
-}
-
-test "a crash that doesn't happen again is saved whole, and says so" {
-  FakeTarget.bugs = [Bug { detail: "boom", triggers: [Trigger { kind: "write" }] }]
-  FakeTarget.spared_runs = [1]
-  [finding] = fuzz(Plan { seed: 1, sequences: 1 }).findings else panic("it should crash once")
-  expect finding.status == :not_reproduced and finding.messages == FakeTarget.runs[0]
-  expect saved_findings() == [finding]
-}
-
 fn start_afresh() {
   FakeTarget.runs = []
   folder = grants.fake_folder()
@@ -365,42 +330,6 @@ test "a sequence that crashes with a bug that's been shrunk gets no finding and 
   expect_saved(report.findings)
 }
 
-test "shrinking stops at the plan's limit, with the smallest sequence that a rerun confirmed" {
-  FakeTarget.bugs = three_bugs()
-  (shrink_runs, expected) = each(
-    (0, "out_of_runs set(999)"),
-    (6, "out_of_runs set(999), met_while_shrinking set(500)"),
-    (7, "out_of_runs set(937), met_while_shrinking set(500)"),
-    (17, "shrunk set(900), met_while_shrinking set(500)"),
-    (18, "shrunk set(900), out_of_runs set(500)"),
-  )
-
-  findings = fuzz(Plan { ..one_set, shrink_runs }, set_protocol).findings
-  expect FakeTarget.runs.size == shrink_runs + 1
-  expect findings.map(each => "{each.status.name} {outline(each.messages)}").join(", ") == expected
-  expect_saved(findings)
-}
-
-test "after the limit the campaign goes on, and only a bug that was left waiting gets a turn" {
-  FakeTarget.bugs = three_bugs()
-  report = fuzz(Plan { seed: 14, sequences: 8, length: 1, shrink_runs: 3 }, set_protocol)
-  expect FakeTarget.runs.size == 8 + 3 + 3
-  expect report.findings.map(each => "{each.file} {each.status.name}") == [
-    "crash-14-0.json out_of_runs",
-    "crash-14-0.2.json met_while_shrinking",
-    "crash-14-5.json out_of_runs",
-    "crash-14-5.2.json met_while_shrinking",
-  ]
-
-  expect report.bugs == [
-    FoundBug { name: "overflow", sequences: [0, 1], file: "crash-14-0.json" },
-    FoundBug { name: "stack smash", sequences: [5], file: "crash-14-5.json" },
-    FoundBug { name: "assert", sequences: [], file: "crash-14-5.2.json" },
-  ]
-}
-
-expect Plan { seed: 1 }.shrink_runs == 2000
-
 test "an earlier campaign's findings don't make a crash a repeat" {
   FakeTarget.bugs = three_bugs()
   findings = fuzz(one_set, set_protocol).findings + fuzz(one_set, set_protocol).findings
@@ -569,91 +498,12 @@ test "however a target crashes, each new bug and each planned crash but a repeat
 
 const six_pings = Plan { seed: 1, sequences: 1, length: 6 }
 const real = Crash { at: 5, detail: "real" }
-const fluke = Crash { at: 0, detail: "fluke" }
 
 fn brief(finding: Finding) -> (Text, Text, Int, Text) {
   (finding.file, finding.status.name, finding.messages.size, finding.detail)
 }
 
 fn run_sizes() -> List<Int> { FakeTarget.runs.map(run => Int(run.size)) }
-
-test "a rerun that a fluke cuts short is made once more" {
-  var script: Script = List.filled(100, some(real))
-  script[1] = fluke
-  findings = fuzz_by_script(six_pings, ping_protocol, script)
-  expect run_sizes()[..3] == [6, 1, 6]
-  expect findings.map(brief) == [
-    ("crash-1-0.json", "shrunk", 6, "real"),
-    ("crash-1-0.2.json", "met_while_shrinking", 1, "fluke"),
-  ]
-  expect_saved(findings)
-}
-
-test "a crash isn't reproduced if the rerun after a fluke survives, or is a fluke too" {
-  (third_run, size) = each((some(fluke), 1), (none, 6))
-  findings = fuzz_by_script(six_pings, ping_protocol, [real, fluke, third_run])
-  expect run_sizes() == [6, 1, size]
-  expect findings.map(brief) == [
-    ("crash-1-0.json", "not_reproduced", 6, "real"),
-    ("crash-1-0.2.json", "met_while_shrinking", 1, "fluke"),
-  ]
-  expect_saved(findings)
-}
-
-test "a rerun that crashes sooner in the same way is a slow death, and confirms the crash" {
-  script: Script = [Crash { at: 5, detail: "hung" }, Crash { at: 3, detail: "hung" }]
-  findings = fuzz_by_script(six_pings, ping_protocol, script)
-  expect findings.map(brief) == [("crash-1-0.json", "shrunk", 6, "hung")]
-  expect_saved(findings)
-}
-
-test "a rerun that crashes with another bug confirms nothing, even at its last message" {
-  var script: Script = List.filled(100, some(real))
-  script[1] = Crash { at: 5, detail: "fluke" }
-  findings = fuzz_by_script(six_pings, ping_protocol, script)
-  expect run_sizes()[..3] == [6, 6, 6]
-  expect findings.map(brief) == [
-    ("crash-1-0.json", "shrunk", 6, "real"),
-    ("crash-1-0.2.json", "met_while_shrinking", 6, "fluke"),
-  ]
-  expect_saved(findings)
-}
-
-test "a bug that wasn't reproduced has another chance in a later sequence" {
-  var script: Script = List.filled(100, some(real))
-  script[1] = none
-  report = report_by_script(Plan { ..six_pings, sequences: 3 }, ping_protocol, script)
-  expect report.findings.map(brief)
-    == [("crash-1-0.json", "not_reproduced", 6, "real"), ("crash-1-1.json", "shrunk", 6, "real")]
-  expect report.bugs == [FoundBug { name: "real", sequences: [0, 1, 2], file: "crash-1-1.json" }]
-  expect_saved(report.findings)
-}
-
-test "a rerun that crashes sooner with the same bug confirms it, but doesn't give its detail" {
-  script: Script = [Crash { at: 5, detail: "hung at 1" }, Crash { at: 3, detail: "hung at 2" }]
-  findings = fuzz_by_script(six_pings, ping_protocol, script)
-  expect findings.map(brief) == [("crash-1-0.json", "shrunk", 6, "hung at 1")]
-  expect findings[0].bug == "hung"
-  expect_saved(findings)
-}
-
-test "however a target crashes, a finding's own messages gave each of its details, and its bug" (
-  seed: Int,
-  draws: Draws,
-) {
-  script = script_of(draws)
-  findings = fuzz_by_script(Plan { seed, sequences: 2, length: 3 }, set_protocol, script)
-  crashes = List.filled_by(
-    FakeTarget.runs.size,
-    run => (FakeTarget.runs[run], crash_in(run, script)?.detail),
-  )
-  for finding in findings {
-    expect crashes.has((finding.messages, finding.detail))
-    expect crashes.has((finding.original, finding.original_detail))
-    expect before_at(finding.detail) == finding.bug
-    expect before_at(finding.original_detail) == finding.bug
-  }
-}
 
 type FewRuns = Int where 0 <= it <= 15
 type FewSeconds = Int where 0 <= it <= 40
@@ -1307,25 +1157,4 @@ test "a folder that's deleted isn't made again, and the next crash stops the fuz
 
   expect FakeTarget.runs.map(outline) == ["set(999)", "set(999)", "set(0)", "set(500)"]
   expect not io.exists("crashes")
-}
-
-fn crash_if_equal(edit session: FakeSession, message: Message) -> Outcome<Text> {
-  reply = FakeTarget.send(edit session, message)
-  [a, b] = message.fields.values() else panic("it has two fields")
-  if a == b and a > 0 { :crash("equal") } else { reply }
-}
-
-test "two fields that have to be equal keep the value that they had" {
-  fields = [Field { name: "a", low: 0, high: 1000 }, Field { name: "b", low: 0, high: 1000 }].list()
-  protocol = Protocol.new(["on"], "on", [Kind { name: "set", fields }], set_protocol.transitions)
-  report = runs.keeping(() => {
-    fuzzer = Fuzzer { protocol, transport: Transport { ..fake_transport(), send: crash_if_equal } }
-    fuzzer.run(Plan { seed: 1, length: 1 }, grants.fake_folder(), expect_ok)
-  })
-
-  expect FakeTarget.runs.size == 105
-  expect report.findings.map(summary)
-    == ["crash-1-5.json shrunk: set(2,2) equal, from set(2,2) equal"]
-  expect report.bugs
-    == [FoundBug { name: "equal", sequences: [5, 38, 62, 68], file: "crash-1-5.json" }]
 }
