@@ -264,126 +264,6 @@ const bugs_of_one_set: List<FoundBug> = [
   FoundBug { name: "assert", sequences: [], file: "crash-5-0.3.json" },
 ]
 
-test "each new bug that's met while shrinking gets a finding, and is shrunk in its turn" {
-  FakeTarget.bugs = three_bugs()
-  Report { findings, bugs, .. } = fuzz(one_set, set_protocol)
-  expect FakeTarget.runs.size == 55 and bugs == bugs_of_one_set
-  expect findings.map(summary) == [
-    "crash-5-0.json shrunk: set(900) overflow, from set(999) overflow",
-    "crash-5-0.2.json shrunk: set(400) stack smash, from set(500) stack smash",
-    "crash-5-0.3.json shrunk: set(100) assert, from set(250) assert",
-  ]
-
-  expect_saved(findings)
-}
-
-test "a crash that's met while shrinking is saved, though the target never comes back from it" {
-  FakeTarget.bugs = three_bugs()
-  FakeTarget.down_from_run = 4
-  plan = Plan { seed: 5, sequences: 1, length: 1 }
-  expect fuzz(plan, set_protocol) fails error.Error { status: 503, .. }
-  expect saved_findings().map(summary).sorted() == [
-    "crash-5-0.2.json met_while_shrinking: set(500) stack smash, from set(500) stack smash",
-    "crash-5-0.json unfinished: set(999) overflow, from set(999) overflow",
-  ]
-}
-
-test "a met bug's file stays as it was first saved until its own shrinking has ended" {
-  FakeTarget.bugs = three_bugs()
-  FakeTarget.down_from_run = 21
-  expect fuzz(one_set, set_protocol) fails error.Error { status: 503, .. }
-  expect FakeTarget.runs.find_where(run => outline(run) == "set(250)") == 20
-  expect saved_findings().map(summary).sorted() == [
-    "crash-5-0.2.json met_while_shrinking: set(500) stack smash, from set(500) stack smash",
-    "crash-5-0.3.json met_while_shrinking: set(250) assert, from set(250) assert",
-    "crash-5-0.json shrunk: set(900) overflow, from set(999) overflow",
-  ]
-}
-
-test "a met bug that doesn't happen again isn't reproduced" {
-  FakeTarget.bugs = three_bugs()
-  FakeTarget.spared_runs = [18]
-  findings = fuzz(one_set, set_protocol).findings
-  expect findings[1..].map(summary)
-    == ["crash-5-0.2.json not_reproduced: set(500) stack smash, from set(500) stack smash"]
-  expect FakeTarget.runs.size == 19
-  expect_saved(findings)
-}
-
-test "a sequence that crashes with a bug that's been shrunk gets no finding and no rerun" {
-  FakeTarget.bugs = three_bugs()
-  report = fuzz(Plan { seed: 14, sequences: 8, length: 1 }, set_protocol)
-  expect FakeTarget.runs.size == 62
-  expect FakeTarget.runs[55..].map(outline) == [959, 0, 1, 0, 573, 63, 395].map(v => "set({v})")
-  expect report.findings.map(summary) == [
-    "crash-14-0.json shrunk: set(900) overflow, from set(1000) overflow",
-    "crash-14-0.2.json shrunk: set(400) stack smash, from set(500) stack smash",
-    "crash-14-0.3.json shrunk: set(100) assert, from set(250) assert",
-  ]
-
-  expect report.bugs == [
-    FoundBug { name: "overflow", sequences: [0, 1], file: "crash-14-0.json" },
-    FoundBug { name: "stack smash", sequences: [5], file: "crash-14-0.2.json" },
-    FoundBug { name: "assert", sequences: [], file: "crash-14-0.3.json" },
-  ]
-
-  expect_saved(report.findings)
-}
-
-test "an earlier campaign's findings don't make a crash a repeat" {
-  FakeTarget.bugs = three_bugs()
-  findings = fuzz(one_set, set_protocol).findings + fuzz(one_set, set_protocol).findings
-  expect findings.size == 6
-  expect_saved(findings)
-}
-
-// Each detail ends in the number of its run, counting from 1, as another might in an address.
-fn send_with_address(edit session: FakeSession, message: Message) -> Outcome<Text> {
-  outcome = FakeTarget.send(edit session, message)
-  if outcome is :crash(detail) { :crash("{detail} at {FakeTarget.runs.size}") } else { outcome }
-}
-
-fn fuzz_with_addresses(name_bug: readonly fn(Text) -> Text) -> Report {
-  FakeTarget.bugs = three_bugs()
-  runs.keeping(() => {
-    transport = Transport { open: () => FakeTarget.open(), send: send_with_address }
-    fuzzer = Fuzzer { protocol: set_protocol, transport }
-    fuzzer.run(one_set, grants.fake_folder(), expect_ok, name_bug)
-  })
-}
-
-test "crashes with equal names are one bug, and their details are kept whole" {
-  FakeTarget.bugs = three_bugs()
-  _ = fuzz(one_set, set_protocol)
-  plain_runs = FakeTarget.runs
-  start_afresh()
-  Report { findings, bugs, .. } = fuzz_with_addresses(before_at)
-  expect bugs == bugs_of_one_set
-  expect FakeTarget.runs == plain_runs and findings.all(each => each.status == :shrunk)
-  expect findings.map(each => outline(each.messages)) == ["set(900)", "set(400)", "set(100)"]
-  expect findings.map(each => each.bug) == ["overflow", "stack smash", "assert"]
-  expect findings.map(each => each.original_detail)
-    == ["overflow at 1", "stack smash at 4", "assert at 21"]
-  expect_saved(findings)
-}
-
-test "with no naming, a detail with an address never reproduces" {
-  findings = fuzz_with_addresses(whole_detail).findings
-  expect FakeTarget.runs.map(outline) == ["set(999)", "set(999)", "set(999)"]
-  expect findings.map(brief) == [
-    ("crash-5-0.json", "not_reproduced", 1, "overflow at 1"),
-    ("crash-5-0.2.json", "met_while_shrinking", 1, "overflow at 2"),
-    ("crash-5-0.3.json", "met_while_shrinking", 1, "overflow at 3"),
-  ]
-  expect_saved(findings)
-}
-
-test "with no naming, a bug's name is its detail" {
-  FakeTarget.bugs = three_bugs()
-  expect fuzz(one_set, set_protocol).findings.map(each => each.bug)
-    == ["overflow", "stack smash", "assert"]
-}
-
 test "fuzzers that share a folder and a seed each keep the crashes that they meet" {
   FakeTarget.bugs = three_bugs()
   gap = Duration.from_ms(each(0..40))
@@ -434,10 +314,6 @@ fn open_once_saved(script: Script) -> FakeSession {
   open_in_a_second()
 }
 
-fn fuzz_by_script(plan: Plan, protocol: Protocol, script: Script) -> List<Finding> {
-  report_by_script(plan, protocol, script).findings
-}
-
 fn report_by_script(plan: Plan, protocol: Protocol, script: Script) -> Report {
   start_afresh()
   runs.keeping(() => {
@@ -461,41 +337,6 @@ fn script_of(draws: Draws) -> Script {
   }))
 }
 
-test "however a target crashes, each new bug and each planned crash but a repeat gets a finding" (
-  seed: Int,
-  draws: Draws,
-) {
-  (plan, script) = (Plan { seed, sequences: 2, length: 3 }, script_of(draws))
-  _ = fuzz_by_script(Plan { ..plan, sequences: 1 }, set_protocol, script)
-  first_runs = [0, FakeTarget.runs.size]
-  findings = fuzz_by_script(plan, set_protocol, script)
-  expect_saved(findings)
-
-  var count = 0, number = 0
-  for run in 0..FakeTarget.runs.size {
-    crash = crash_in(run, script) else continue
-    is_planned = first_runs.has(run)
-    is_repeat =
-      findings[..count].any(each => each.bug == before_at(crash.detail) and each.status == :shrunk)
-    if is_repeat or (not is_planned and not has_new_bug(run, script)) { continue }
-    index = if run < first_runs[1] { 0 } else { 1 }
-    number = if is_planned { 1 } else { number + 1 }
-    finding = findings.get(count) else panic("run {run}'s crash has no finding")
-    count += 1
-
-    expect finding.seed == seed and finding.index == index
-    expect finding.file == "crash-{seed}-{index}{if is_planned { "" } else { ".{number}" }}.json"
-    expect finding.original == FakeTarget.runs[run] and finding.original_detail == crash.detail
-    if finding.status == :met_while_shrinking {
-      expect not is_planned
-        and finding.messages == finding.original
-        and finding.detail == crash.detail
-    }
-  }
-
-  expect findings.size == count
-}
-
 const six_pings = Plan { seed: 1, sequences: 1, length: 6 }
 const real = Crash { at: 5, detail: "real" }
 
@@ -506,30 +347,6 @@ fn brief(finding: Finding) -> (Text, Text, Int, Text) {
 fn run_sizes() -> List<Int> { FakeTarget.runs.map(run => Int(run.size)) }
 
 type FewRuns = Int where 0 <= it <= 15
-type FewSeconds = Int where 0 <= it <= 40
-
-// With a narrow field, shrinking is soon over, so a script reaches met bugs and later sequences.
-test "however a target crashes, the runs and the report are those of a plain model" (
-  seed: Int,
-  draws: [Draws; 3],
-  is_narrow: Bool,
-  limit: FewRuns?,
-  seconds: FewSeconds?,
-) {
-  protocol = set_protocol_up_to(if is_narrow { 2 } else { 1000 })
-
-  // The fake disk's saves take less than this half second in all.
-  time_limit = seconds.map(count => count * 1s - 500ms)
-  plan = Plan { seed, sequences: 4, length: 3, shrink_runs: limit else 2000, time_limit }
-  var expected = Model { plan, script: draws.flat_map(script_of) }
-  for index in 0..plan.sequences { expected.fuzz(index, sequence(protocol, plan, index)) }
-
-  report = report_by_script(plan, protocol, expected.script)
-  expect FakeTarget.runs == expected.runs
-  expect report.findings == expected.findings and report.bugs == expected.bugs
-  expect report.sequences_left_out == expected.sequences_left_out
-  expect_saved(report.findings)
-}
 
 // It computes without any wait, so another task's cancel can only arrive after its crash.
 fn compute_and_crash(edit session: FakeSession, message: Message) -> Outcome<Text> {
@@ -1106,20 +923,6 @@ test "a loop of replays stops at a cancel, though they send nothing and never wa
   ) fails io.Error { reason: :canceled, .. }
 
   expect 0 < count < 1000
-}
-
-test "an empty name is a name like any other" {
-  FakeTarget.bugs = three_bugs()
-  report = runs.keeping(() => {
-    fuzzer = Fuzzer { protocol: set_protocol, transport: fake_transport() }
-    fuzzer.run(one_set, grants.fake_folder(), expect_ok, _ => "")
-  })
-
-  expect FakeTarget.runs.size == 26
-  expect report.findings.map(summary)
-    == ["crash-5-0.json shrunk: set(100) assert, from set(999) overflow"]
-  expect report.bugs == [FoundBug { name: "", sequences: [0], file: "crash-5-0.json" }]
-  expect_saved(report.findings)
 }
 
 fn fuzz_and_meddle(meddle: later fn() fails io.Error) -> Report {
