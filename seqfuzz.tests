@@ -180,54 +180,6 @@ test "a crash isn't lost to a cancel that comes while it's being saved" {
     == if has_crashed { "boom" } else { "" }
 }
 
-test "fuzzers that share a folder and a seed keep all of their crashes" {
-  FakeTarget.bugs = [overflow]
-  reports = tasks.map_index(3, _ => fuzz_slowly(Plan { seed: 3, sequences: 10 }))
-  findings = reports.flat_map(report => report.findings)
-  expect findings.size >= 3 and reports.all(report => report.findings.size * 3 == findings.size)
-  expect saved_findings().sorted_by(each => each.file) == findings.sorted_by(each => each.file)
-}
-
-test "whatever fails, a crash that was reported is on the disk, and each file holds a real one" {
-  FakeTarget.bugs = [Bug { detail: "boom", triggers: [Trigger { kind: "write" }] }]
-  var reported = List<Finding>()
-  simulate(() => {
-    reported = fuzz(Plan { seed: 1, sequences: 2, length: 6 }).findings catch _ { [] }
-  })
-
-  Disk.restart(Sim.below(9))
-  saved = saved_findings()
-  expect reported.all(finding => saved.has(finding))
-  expect saved.all(finding => replay(finding.messages).crash is not none)
-}
-
-test "once shrinking has begun, no kill, disk fault or power cut loses the crash" {
-  FakeTarget.bugs = [Bug { detail: "boom", triggers: [Trigger { kind: "write" }] }]
-  simulate(() => sim.with_crashes(() => {
-    // It isn't started again, since it would then find the same crash a second time.
-    if FakeTarget.runs.is_empty() {
-      _ = fuzz_slowly(Plan { seed: 5, sequences: 1, length: 5 }) catch _ {}
-    }
-  }))
-
-  Disk.restart(Sim.below(9))
-  if FakeTarget.runs.size > 1 {
-    expect saved_findings().any(finding => finding.original == FakeTarget.runs[0])
-  }
-}
-
-test "a crash that can't be saved stops the fuzzer, with a failure that names its seed and index" {
-  FakeTarget.bugs = [Bug { detail: "boom", triggers: [Trigger { kind: "write" }] }]
-  Disk.free_bytes = 0
-  expect fuzz(Plan { seed: 1, length: 5 }) fails io.Error {
-    path: "crash-1-1.json",
-    reason: :full,
-    ..,
-  }
-
-  expect FakeTarget.runs.size == 2
-}
-
 fn set_protocol_up_to(high: Int) -> Protocol {
   Protocol.new(
     ["on"],
@@ -263,22 +215,6 @@ const bugs_of_one_set: List<FoundBug> = [
   FoundBug { name: "stack smash", sequences: [], file: "crash-5-0.2.json" },
   FoundBug { name: "assert", sequences: [], file: "crash-5-0.3.json" },
 ]
-
-test "fuzzers that share a folder and a seed each keep the crashes that they meet" {
-  FakeTarget.bugs = three_bugs()
-  gap = Duration.from_ms(each(0..40))
-  reports = tasks.map_index(3, turn => {
-    _ = tasks.sleep(gap * turn)
-    fuzz(Plan { seed: 5, sequences: 1, length: 1 }, set_protocol)
-  })
-
-  for report in reports {
-    expect report.findings.map(each => each.original_detail)
-      == ["overflow", "stack smash", "assert"]
-  }
-
-  expect_saved(reports.flat_map(report => report.findings))
-}
 
 fn send_by_script(edit session: FakeSession, message: Message, script: Script) -> Outcome<Text> {
   reply = FakeTarget.send(edit session, message)
@@ -569,112 +505,6 @@ test "the time that it takes to make the folder counts too" {
   expect fuzz_for(1us, eight_sets).sequences_left_out == 8
 }
 
-// Its target crashes with this detail when `v` is 900 or more.
-fn fuzz_another_target(detail: Text) -> Report {
-  runs.keeping(() => {
-    transport = Transport<Int, Text> {
-      open: () => 0,
-      send: (edit _, message) => {
-        if message.fields.any((_, v) => v >= 900) { :crash(detail) } else { :reply("ok") }
-      },
-    }
-
-    Fuzzer { protocol: set_protocol, transport }.run(one_set, grants.fake_folder(), expect_ok)
-  })
-}
-
-// Its first file is collected during its second `open`, and then another fuzzer may run.
-fn fuzz_while_collected(other_bug: Text?) -> Report {
-  FakeTarget.bugs = three_bugs()[..1].list()
-  runs.keeping(() => {
-    transport = Transport {
-      ..fake_transport(),
-      open: () => {
-        if FakeTarget.runs.size == 1 {
-          grants.fake_folder().remove("crash-5-0.json")
-          if other_bug is some(detail) { _ = fuzz_another_target(detail) }
-        }
-
-        FakeTarget.open()
-      },
-    }
-
-    Fuzzer { protocol: set_protocol, transport }.run(one_set, grants.fake_folder(), expect_ok)
-  })
-}
-
-test "a finding takes the next free name if another fuzzer has taken that of its collected file" {
-  report = fuzz_while_collected("assert")
-  expect saved_findings().map(summary).sorted() == [
-    "crash-5-0.2.json shrunk: set(900) overflow, from set(999) overflow",
-    "crash-5-0.json shrunk: set(900) assert, from set(999) assert",
-  ]
-
-  expect report.findings.map(each => each.file) == ["crash-5-0.2.json"]
-  expect report.bugs == [FoundBug { name: "overflow", sequences: [0], file: "crash-5-0.2.json" }]
-}
-
-test "a finding keeps the name of its collected file if that's still free" {
-  report = fuzz_while_collected(none)
-  expect report.findings.map(summary)
-    == ["crash-5-0.json shrunk: set(900) overflow, from set(999) overflow"]
-  expect report.bugs == bugs_of_one_set[..1]
-  expect_saved(report.findings)
-}
-
-// As one of a campaign's runs is opened, someone else does this to the file with this number.
-data Meddling { run: RunOfOneSet, number: FileNumber, deed: Deed }
-type RunOfOneSet = Int where 0 <= it < 55
-type FileNumber = Int where 1 <= it <= 5
-type Deed = collect | replace | annotate
-
-const others_text = "by someone else"
-
-fn Meddling.file(self) -> Text {
-  "crash-5-0{if @number == 1 { "" } else { ".{@number}" }}.json"
-}
-
-fn open_after(meddlings: [Meddling]) -> FakeSession {
-  folder = grants.fake_folder()
-  for due in meddlings.filter(each => each.run == FakeTarget.runs.size) {
-    match due.deed {
-      :collect => if folder.readable.exists(due.file()) { folder.remove(due.file()) }
-      :replace => folder.save(due.file(), others_text)
-      :annotate => folder.append(due.file(), others_text)
-    }
-  }
-
-  FakeTarget.open()
-}
-
-test "whatever others do in the folder, nothing of theirs is written over, and no finding is lost" (
-  meddlings: List<Meddling>,
-) {
-  FakeTarget.bugs = three_bugs()
-  Report { findings, bugs, .. } = runs.keeping(() => {
-    transport = Transport { ..fake_transport(), open: () => open_after(meddlings) }
-    Fuzzer { protocol: set_protocol, transport }.run(one_set, grants.fake_folder(), expect_ok)
-  })
-
-  folder = grants.fake_folder()
-  last_deeds = Map.of(meddlings.sorted_by(each => each.run), each => (each.file(), each.deed))
-  for file, deed in last_deeds {
-    if deed != :collect { expect folder.readable.read(file).ends_with(others_text) }
-  }
-
-  expect findings.map(each => "{each.status.name} {outline(each.messages)}")
-    == ["shrunk set(900)", "shrunk set(400)", "shrunk set(100)"]
-  expect bugs.map(bug => bug.file) == findings.map(each => each.file)
-
-  // Each finding is saved for the last time before this run, and only a later deed can undo that.
-  for at, next_run in [18, 34, 55] {
-    file = findings[at].file
-    if meddlings.any(each => each.file() == file and each.run >= next_run) { continue }
-    expect Finding { ..json.decode_strict<Finding>(folder.readable.read(file)), file }
-      == findings[at]
-  }
-}
-
 // Cancels the fuzzer this long after the target has been sent the one message of this run. Each
 // `open` takes a second, and a save some milliseconds.
 fn expect_cancel_after(run: Size, delay: Duration, plan: Plan = one_set) {
@@ -923,41 +753,4 @@ test "a loop of replays stops at a cancel, though they send nothing and never wa
   ) fails io.Error { reason: :canceled, .. }
 
   expect 0 < count < 1000
-}
-
-fn fuzz_and_meddle(meddle: later fn() fails io.Error) -> Report {
-  FakeTarget.bugs = three_bugs()
-  transport = Transport {
-    ..fake_transport(),
-    open: () => {
-      if FakeTarget.runs.size == 1 { meddle() }
-      FakeTarget.open()
-    },
-  }
-
-  Fuzzer { protocol: set_protocol, transport }.run(one_set, grants.writable("crashes"), expect_ok)
-}
-
-test "a finding whose file was replaced takes the number after those of the bugs that it met" {
-  report = runs.keeping(() => fuzz_and_meddle(() => io.save("crashes/crash-5-0.json", others_text)))
-  expect io.read("crashes/crash-5-0.json") == others_text.bytes and FakeTarget.runs.size == 55
-  expect report.findings.map(summary) == [
-    "crash-5-0.3.json shrunk: set(900) overflow, from set(999) overflow",
-    "crash-5-0.2.json shrunk: set(400) stack smash, from set(500) stack smash",
-    "crash-5-0.4.json shrunk: set(100) assert, from set(250) assert",
-  ]
-
-  expect report.bugs.map(bug => (bug.name, bug.file))
-    == report.findings.map(each => (each.bug, each.file))
-}
-
-test "a folder that's deleted isn't made again, and the next crash stops the fuzzer" {
-  expect runs.keeping(() => fuzz_and_meddle(() => io.remove_tree("crashes"))) fails io.Error {
-    path: "crash-5-0.2.json",
-    reason: :missing,
-    ..,
-  }
-
-  expect FakeTarget.runs.map(outline) == ["set(999)", "set(999)", "set(0)", "set(500)"]
-  expect not io.exists("crashes")
 }

@@ -40,10 +40,11 @@ pub fn fuzz<Session: Owned>(
     send_at_once,
   check: scope readonly fn(Step, Text) -> Verdict = accept_ok,
   name_bug: scope readonly fn(Text) -> Text = whole_detail,
+  folder: grants.Writable = grants.fake_folder(),
 ) -> Report {
   runs.keeping(() => {
     transport = Transport<Session, Text> { open, send }
-    Fuzzer { protocol, transport }.run(plan, grants.fake_folder(), check, name_bug)
+    Fuzzer { protocol, transport }.run(plan, folder, check, name_bug)
   })
 }
 
