@@ -16,14 +16,6 @@ fn expect_ok(step: Step, reply: Text) -> Verdict {
   if reply == "ok" { :accept } else { :reject("{reply} in {step.from}") }
 }
 
-fn replay(messages: [Message]) -> Run {
-  runs.keeping(
-    () => Fuzzer { protocol: file_server(), transport: fake_transport() }.replay(
-      messages, expect_ok,
-    )
-  )
-}
-
 fn fuzz(plan: Plan, protocol: Protocol = file_server()) -> Report {
   runs.keeping(
     () => Fuzzer { protocol, transport: fake_transport() }.run(
@@ -70,114 +62,6 @@ fn fuzz_slowly(plan: Plan) -> Report {
     fuzzer = Fuzzer { protocol: file_server(), transport: slow_transport() }
     fuzzer.run(plan, grants.fake_folder(), expect_ok)
   })
-}
-
-test "a cancel is never saved as a crash" {
-  FakeTarget.bugs = [overflow]
-  limit = Duration.from_seconds(each(5, 60, 300, 1500))
-  expect tasks.within(limit, () => fuzz_slowly(Plan { seed: 3 })) fails io.Error {
-    reason: :canceled,
-    ..,
-  }
-
-  expect saved_findings().all(finding => finding.detail == "overflow")
-}
-
-test "a cancel is never reported as a crash by a replay" {
-  runs.keeping(() => {
-    fuzzer = Fuzzer { protocol: file_server(), transport: slow_transport() }
-    messages = [login(1), plain("ping")]
-    expect tasks.within(1500ms, () => fuzzer.replay(messages, expect_ok)) fails io.Error {
-      reason: :canceled,
-      ..,
-    }
-  })
-}
-
-// This target's silence isn't a crash, so the transport leaves it for the check to judge.
-fn send_and_listen(edit session: FakeSession, message: Message) -> Outcome<Text> {
-  if tasks.sleep(1s) is :woke { FakeTarget.send(edit session, message) } else { :reply("silence") }
-}
-
-test "a cancel never ends in a report that finds no crash" {
-  FakeTarget.bugs = [overflow]
-  runs.keeping(() => {
-    transport = Transport { open: () => FakeTarget.open(), send: send_and_listen }
-    fuzzer = Fuzzer { protocol: file_server(), transport }
-    expect tasks.limit_waits(
-      1500ms,
-      () => fuzzer.run(Plan { seed: 3, sequences: 5 }, grants.fake_folder(), expect_ok),
-    ) fails io.Error { reason: :canceled, .. }
-  })
-}
-
-// Takes a second, and returns whether it got all of that time.
-fn take_a_second() -> Bool {
-  if tasks.is_canceled() { panic("the transport was used after a cancel") }
-  tasks.sleep(1s) is :woke
-}
-
-// Neither action fails when it's interrupted, and `send` then returns the guess.
-fn guessing_transport(take guess: Outcome<Text>) -> Transport<FakeSession, Text> {
-  Transport {
-    open: () => {
-      _ = take_a_second()
-      FakeTarget.open()
-    },
-    send: (edit session, message) => {
-      if take_a_second() { FakeTarget.send(edit session, message) } else { guess }
-    },
-  }
-}
-
-// Moves a deadline through the work, from its very start until it's too late to matter.
-fn expect_the_truth_or_a_cancel<Answer: Equal + Owned>(
-  work: fn() -> Answer fails IllegalMessage | error.Error | io.Error,
-) {
-  truth = work()
-  var limit = 0s
-  loop {
-    start_afresh()
-    answer = tasks.limit_waits(limit, work) catch io.Error { reason: :canceled, .. } {
-      expect saved_findings().all(each => each.detail == "boom" and each.status != :not_reproduced)
-      limit += 330ms
-      continue
-    }
-
-    expect answer == truth
-    return
-  }
-}
-
-test "whenever a cancel comes, and whatever the transport makes of it, no answer is changed" {
-  FakeTarget.bugs = [Bug { detail: "boom", triggers: [Trigger { kind: "write" }] }]
-  guess = each(Outcome<Text>.crash("silence"), :reply("silence"), :reply("ok"))
-  is_replay = each(false, true)
-  runs.keeping(() => {
-    fuzzer = Fuzzer { protocol: file_server(), transport: guessing_transport(guess) }
-    if is_replay {
-      messages = [login(1), plain("open"), write(1)]
-      expect_the_truth_or_a_cancel(() => fuzzer.replay(messages, expect_ok))
-    } else {
-      plan = Plan { seed: 5, sequences: 2, length: 5 }
-      expect_the_truth_or_a_cancel(() => fuzzer.run(plan, grants.fake_folder(), expect_ok))
-    }
-  })
-}
-
-test "a crash isn't lost to a cancel that comes while it's being saved" {
-  FakeTarget.bugs = [Bug { detail: "boom", triggers: [Trigger { kind: "login" }] }]
-
-  // The target crashes after a second, and a save takes some tens of milliseconds.
-  limit = 1s + Duration.from_ms(each(0..100))
-  expect tasks.within(limit, () => fuzz_slowly(Plan { seed: 1 })) fails io.Error {
-    reason: :canceled,
-    ..,
-  }
-
-  has_crashed = not FakeTarget.runs[0].is_empty()
-  expect saved_findings().map(finding => finding.detail).join(" ")
-    == if has_crashed { "boom" } else { "" }
 }
 
 fn set_protocol_up_to(high: Int) -> Protocol {
@@ -283,41 +167,6 @@ fn brief(finding: Finding) -> (Text, Text, Int, Text) {
 fn run_sizes() -> List<Int> { FakeTarget.runs.map(run => Int(run.size)) }
 
 type FewRuns = Int where 0 <= it <= 15
-
-// It computes without any wait, so another task's cancel can only arrive after its crash.
-fn compute_and_crash(edit session: FakeSession, message: Message) -> Outcome<Text> {
-  _ = FakeTarget.send(edit session, message)
-  Sim.block_core(150)
-  :crash(if FakeTarget.runs.size == 1 { "boom" } else { "boom {FakeTarget.runs.size}" })
-}
-
-// Cancels the fuzzer from another task, which keeps making way until that's due.
-fn expect_cancel_once(is_due: concurrent fn() -> Bool) {
-  runs.keeping(() => {
-    transport = Transport { open: () => FakeTarget.open(), send: compute_and_crash }
-    fuzzer = Fuzzer { protocol: ping_protocol, transport }
-    expect tasks.cancel_when(
-      () => fuzzer.run(six_pings, grants.fake_folder(), expect_ok),
-      () => {
-        while not is_due() { _ = tasks.sleep(0s) }
-      },
-    ) fails io.Error { reason: :canceled, .. }
-  })
-}
-
-test "a crash isn't lost to a cancel that can only arrive after it" {
-  start = Clock.monotonic()
-  expect_cancel_once(() => Clock.monotonic() - start >= 50ms)
-  expect saved_findings().map(brief) == [("crash-1-0.json", "interrupted", 1, "boom")]
-}
-
-test "a crash that's met while shrinking isn't lost to such a cancel either" {
-  expect_cancel_once(() => FakeTarget.runs.get(1)?.size == 1)
-  expect saved_findings().map(brief).sorted() == [
-    ("crash-1-0.2.json", "interrupted", 1, "boom 2"),
-    ("crash-1-0.json", "unfinished", 1, "boom"),
-  ]
-}
 
 fn open_in_a_second() -> FakeSession {
   _ = tasks.sleep(1s)
@@ -472,11 +321,6 @@ test "no run begins if another task uses up the time just before it" {
   expect run_sizes() == [1] and report.sequences_left_out == 99
 }
 
-test "a cancel gives no report, even if the time is up too" {
-  expect fuzz_beside(50ms, () => {}) fails io.Error { reason: :canceled, .. }
-  expect run_sizes() == [1]
-}
-
 test "whenever the time is up, the target is sent just the runs that would have begun by then" {
   backward = Trigger { kind: "write", fields: [Field { name: "offset", low: -500, high: -1 }] }
   FakeTarget.bugs = [
@@ -505,122 +349,8 @@ test "the time that it takes to make the folder counts too" {
   expect fuzz_for(1us, eight_sets).sequences_left_out == 8
 }
 
-// Cancels the fuzzer this long after the target has been sent the one message of this run. Each
-// `open` takes a second, and a save some milliseconds.
-fn expect_cancel_after(run: Size, delay: Duration, plan: Plan = one_set) {
-  FakeTarget.bugs = three_bugs()[..2].list()
-  runs.keeping(() => {
-    fuzzer = Fuzzer { protocol: set_protocol, transport: timed_transport() }
-    expect tasks.cancel_when(
-      () => fuzzer.run(plan, grants.fake_folder(), expect_ok),
-      () => {
-        while FakeTarget.runs.get(run)?.size != 1 { _ = tasks.sleep(1ms) }
-        _ = tasks.sleep(delay)
-      },
-    ) fails io.Error { reason: :canceled, .. }
-  })
-}
-
 fn saved_statuses() -> List<Text> {
   saved_findings().map(each => "{each.file} {each.status.name} {outline(each.messages)}").sorted()
-}
-
-test "a crash is interrupted if a cancel comes while it's being saved, even with no run to follow" {
-  expect_cancel_after(run: 0, delay: 0s, Plan { ..one_set, shrink_runs: each(2000, 0) })
-  expect saved_statuses() == ["crash-5-0.json interrupted set(999)"]
-}
-
-test "a crash stays unfinished if a cancel comes during the next open" {
-  expect_cancel_after(run: 0, delay: 500ms)
-  expect saved_statuses() == ["crash-5-0.json unfinished set(999)"]
-}
-
-test "a cancel that comes while a met crash is being saved interrupts only that one" {
-  expect_cancel_after(run: 3, delay: 0s)
-  expect saved_statuses()
-    == ["crash-5-0.2.json interrupted set(500)", "crash-5-0.json unfinished set(999)"]
-}
-
-test "a deadline interrupts a crash as a cancel does" {
-  FakeTarget.bugs = three_bugs()
-  start = Clock.monotonic()
-  runs.keeping(() => {
-    transport = Transport {
-      ..fake_transport(),
-      open: () => {
-        _ = tasks.sleep(start + 999ms - Clock.monotonic())
-        FakeTarget.open()
-      },
-    }
-
-    fuzzer = Fuzzer { protocol: set_protocol, transport }
-    expect tasks.limit_waits(
-      1s,
-      () => fuzzer.run(one_set, grants.fake_folder(), expect_ok),
-    ) fails io.Error { reason: :canceled, .. }
-  })
-
-  expect saved_statuses() == ["crash-5-0.json interrupted set(999)"]
-}
-
-fn replay_set(v: Int) -> Run {
-  FakeTarget.bugs = three_bugs()[..2].list()
-  runs.keeping(() => {
-    fuzzer = Fuzzer { protocol: set_protocol, transport: fake_transport() }
-    fuzzer.replay([Message { kind: "set", fields: Map.of_pairs([("v", v)]) }], expect_ok)
-  })
-}
-
-test "a replay doesn't report a crash that a cancel follows within 50 ms" {
-  delay = each(1ms, 20ms, 49ms)
-  expect tasks.cancel_when(() => replay_set(999), () => { _ = tasks.sleep(delay) }) fails io.Error {
-    reason: :canceled,
-    ..,
-  }
-
-  expect run_sizes() == [1]
-}
-
-test "a replay waits 50 ms after a crash, and otherwise not at all" {
-  (v, detail, wait) = each<(Int, Text?, Duration)>((999, "overflow", 50ms), (0, none, 0s))
-  start = Clock.monotonic()
-  expect replay_set(v).crash?.detail == detail
-  expect (Clock.monotonic() - start).round_down(1ms) == wait
-}
-
-fn send_until_killed(edit session: FakeSession, message: Message, last_run: Size) -> Outcome<Text> {
-  outcome = FakeTarget.send(edit session, message)
-  if FakeTarget.runs.size > last_run { :crash("killed") } else { outcome }
-}
-
-test "in whichever run a signal kills the target just before its cancel, only that crash is marked" {
-  FakeTarget.bugs = three_bugs()
-  last_run = Size(each(0..55))
-
-  // These are the findings that owe nothing to that run.
-  FakeTarget.fault = Fault { run: last_run, at: none, failure: :error(error.unavailable("down")) }
-  expect fuzz(one_set, set_protocol) fails error.Error { status: 503, .. }
-  real_findings = saved_findings()
-
-  start_afresh()
-  runs.keeping(() => {
-    transport = Transport {
-      ..fake_transport(),
-      send: (edit session, message) => send_until_killed(edit session, message, last_run),
-    }
-
-    fuzzer = Fuzzer { protocol: set_protocol, transport }
-    expect tasks.cancel_when(
-      () => fuzzer.run(one_set, grants.fake_folder(), expect_ok),
-      () => {
-        while FakeTarget.runs.size <= last_run { _ = tasks.sleep(1ms) }
-      },
-    ) fails io.Error { reason: :canceled, .. }
-  })
-
-  expect saved_findings().filter(each => each.bug != "killed") == real_findings
-  [marked] = saved_findings().filter(each => each.bug == "killed") else panic("it's saved once")
-  expect marked.status == :interrupted and marked.messages == FakeTarget.runs[last_run]
 }
 
 // Eight steps lead from s0 to s8, and each state also allows a reset and two queries.
@@ -736,21 +466,4 @@ test "once no run can follow, no work is done on the messages of waiting bugs or
 
   // That's room for a bug's entries in the report, but not for one copy of its messages.
   expect bytes_after_last_run(larger_plan, waiting_bugs) - least < 4000 * waiting_bugs
-}
-
-test "a loop of replays stops at a cancel, though they send nothing and never wait" {
-  var count = 0
-  expect tasks.cancel_when(
-    () => {
-      for _ in 0..1000 {
-        _ = replay([])
-        count += 1
-      }
-    },
-    () => {
-      while FakeTarget.runs.is_empty() { _ = tasks.sleep(0s) }
-    },
-  ) fails io.Error { reason: :canceled, .. }
-
-  expect 0 < count < 1000
 }

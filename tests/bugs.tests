@@ -9,7 +9,7 @@ import ../seqfuzz {
   FakeSession, FakeTarget, FoundBug, Fuzzer, Message, Outcome, Plan, Report, fake_transport,
 }
 import ../src/model { before_at }
-import ../src/samples { outline, set, set, set_protocol }
+import ../src/samples { outline, set, set_protocol }
 import ./harness {
   accept_ok, bugs_of_one_set, eight_sets, expect_saved, fuzz, one_set, saved_findings, start_afresh,
   summary,

@@ -6,6 +6,7 @@ import io
 import json
 import runs
 import system { FakeDisk }
+import tasks
 import ../seqfuzz {
   FakeSession, FakeTarget, Finding, FoundBug, Fuzzer, Message, Outcome, Plan, Protocol, Report, Run,
   Step, Transport, Verdict, whole_detail,
@@ -66,6 +67,16 @@ pub fn start_afresh() {
   FakeTarget.runs = []
   folder = grants.fake_folder()
   for file in folder.readable.list_names(".") { folder.remove(file) }
+}
+
+// With no pause, a task that calls this keeps making way, and goes on at the first chance it gets.
+pub fn wait_until(is_due: fn() -> Bool, pause: Duration = 0s) {
+  while not is_due() { _ = tasks.sleep(pause) }
+}
+
+// Waits until the target has been sent the one message of this run.
+pub fn wait_for_message(run: Size, pause: Duration = 0s) {
+  wait_until(() => FakeTarget.runs.get(run)?.size == 1, pause)
 }
 
 pub fn run_sizes() -> List<Int> { FakeTarget.runs.map(run => Int(run.size)) }
