@@ -190,3 +190,23 @@ test "however a target crashes, each new bug and each planned crash but a repeat
 
   expect findings.size == count
 }
+
+// The target answers `quit`, and then dies.
+fn answer_and_die(edit is_alive: Bool, message: Message, probes: Bool) -> Outcome<Text> {
+  if not is_alive { return :crash("it hung up") }
+  if message.kind == "quit" { is_alive = false }
+  if probes and not is_alive { :crash("it died after its reply") } else { :reply("ok") }
+}
+
+test "a death after a run's last reply is found just if send probes the target before it returns" {
+  probes = each(false, true)
+  report = fuzz(
+    Plan { seed: 1 },
+    open: () => true,
+    send: (edit is_alive, message) => answer_and_die(edit is_alive, message, probes),
+  )
+
+  expect report.unsent.is_empty()
+  expect report.findings.map(each => outline(each.messages)).join(", ")
+    == if probes { "login(1) quit" } else { "" }
+}

@@ -113,7 +113,7 @@ test "whenever a cancel comes, and whatever the transport makes of it, no answer
     )
   } else {
     expect_the_truth_or_a_cancel(
-      () => fuzz<FakeSession>(
+      () => fuzz(
         Plan { seed: 5, sequences: 2, length: 5 },
         open: open_regardless,
         send: (edit session, message) => send_or_guess(edit session, message, guess),
@@ -228,7 +228,7 @@ test "in whichever run a signal kills the target just before its cancel, only th
 
   start_afresh()
   expect_cancel(
-    () => fuzz<FakeSession>(
+    () => fuzz(
       one_set,
       set_protocol,
       send: (edit session, message) => send_until_killed(edit session, message, last_run),

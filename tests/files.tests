@@ -1,61 +1,20 @@
-// A finding stays in its file whatever fails, and never takes the place of someone else's. Single
-// saves are tested in src/findings.tests.
+// Whatever others do in the folder, a finding gets a file, and never takes the place of theirs.
+// Single saves are tested in src/findings.tests.
 
 import error
 import grants
 import io
-import sim
 import system { FakeDisk }
 import tasks
-import ../seqfuzz { FakeSession, FakeTarget, Finding, FoundBug, Plan, Report }
+import ../seqfuzz { FakeSession, FakeTarget, FoundBug, Plan, Report }
 import ../src/samples { outline, set, set_protocol }
 import ./harness {
-  bugs_of_one_set, expect_saved, fuzz, one_set, read_finding, replay, saved_findings, summary,
+  bugs_of_one_set, expect_saved, fuzz, one_set, read_finding, saved_findings, summary,
 }
-import ./targets { crash_after, overflow, send_in_a_second, three_bugs }
+import ./targets { overflow, send_in_a_second, three_bugs }
 
 with seqfuzz
 with Fs, Disk, FileInfo, FileControl = FakeDisk.new()
-
-test "whatever fails, a crash that was reported is on the disk, and each file holds a real one" {
-  crash_after(["write"])
-  var reported = List<Finding>()
-  simulate(() => {
-    reported = fuzz(Plan { seed: 1, sequences: 2, length: 6 }).findings catch _ { [] }
-  })
-
-  Disk.restart(Sim.below(9))
-  saved = saved_findings()
-  expect reported.all(finding => saved.has(finding))
-  expect saved.all(finding => replay(finding.messages).crash is not none)
-}
-
-test "once shrinking has begun, no kill, disk fault or power cut loses the crash" {
-  crash_after(["write"])
-  simulate(() => sim.with_crashes(() => {
-    // It isn't started again, since it would then find the same crash a second time.
-    if FakeTarget.runs.is_empty() {
-      _ = fuzz(Plan { seed: 5, sequences: 1, length: 5 }, send: send_in_a_second) catch _ {}
-    }
-  }))
-
-  Disk.restart(Sim.below(9))
-  if FakeTarget.runs.size > 1 {
-    expect saved_findings().any(finding => finding.original == FakeTarget.runs[0])
-  }
-}
-
-test "a crash that can't be saved stops the fuzzer, with a failure that names its seed and index" {
-  crash_after(["write"])
-  Disk.free_bytes = 0
-  expect fuzz(Plan { seed: 1, length: 5 }) fails io.Error {
-    path: "crash-1-1.json",
-    reason: :full,
-    ..,
-  }
-
-  expect FakeTarget.runs.size == 2
-}
 
 test "fuzzers that share a folder and a seed keep all of their crashes" {
   FakeTarget.bugs = [overflow]

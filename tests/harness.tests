@@ -85,7 +85,8 @@ pub fn run_sizes() -> List<Int> { FakeTarget.runs.map(run => Int(run.size)) }
 pub fn summary(finding: Finding) -> Text {
   now = "{outline(finding.messages)} {finding.detail}"
   original = "{outline(finding.original)} {finding.original_detail}"
-  "{finding.file} {finding.status.name}: {now}{if now == original { "" } else { ", from {original}" }}"
+  history = if now == original { now } else { "{now}, from {original}" }
+  "{finding.file} {finding.status.name}: {history}"
 }
 
 pub fn read_finding(file: Str) -> Finding {

@@ -9,7 +9,7 @@ import ../seqfuzz {
   FakeSession, FakeTarget, FoundBug, Fuzzer, Message, Outcome, Plan, Report, Step, Transport,
   Trigger, Verdict, fake_transport,
 }
-import ../src/samples { outline, ping_protocol, set, set_protocol }
+import ../src/samples { outline, ping_protocol, set_protocol }
 import ./harness {
   bugs_of_one_set, eight_sets, expect_saved, fuzz, one_set, run_sizes, six_pings, start_afresh,
   summary, wait_for_message,

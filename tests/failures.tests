@@ -1,12 +1,14 @@
-// A transport's failure stops the work and is never called a crash. Only `send` can report one.
+// A failure of the transport, the disk or the power stops the work. It's never called a crash, and
+// loses none that was saved.
 
 import error
 import io
+import sim
 import system { FakeDisk }
-import ../seqfuzz { Failure, FakeTarget, Fault, Finding, Message, Outcome, Plan }
-import ../src/samples { login, outline, plain, write }
+import ../seqfuzz { Failure, FakeTarget, Fault, Finding, Plan }
+import ../src/samples { login, plain, write }
 import ./harness { fuzz, replay, saved_findings, start_afresh }
-import ./targets { crash_after, two_write_bugs }
+import ./targets { crash_after, send_in_a_second, two_write_bugs }
 
 with seqfuzz
 with Fs, Disk, FileInfo, FileControl = FakeDisk.new()
@@ -94,22 +96,42 @@ test "wherever the transport fails, the fuzzer stops with that failure and just 
   }
 }
 
-// The target answers `quit`, and then dies.
-fn answer_and_die(edit is_alive: Bool, message: Message, probes: Bool) -> Outcome<Text> {
-  if not is_alive { return :crash("it hung up") }
-  if message.kind == "quit" { is_alive = false }
-  if probes and not is_alive { :crash("it died after its reply") } else { :reply("ok") }
+test "whatever fails, a crash that was reported is on the disk, and each file holds a real one" {
+  crash_after(["write"])
+  var reported = List<Finding>()
+  simulate(() => {
+    reported = fuzz(Plan { seed: 1, sequences: 2, length: 6 }).findings catch _ { [] }
+  })
+
+  Disk.restart(Sim.below(9))
+  saved = saved_findings()
+  expect reported.all(finding => saved.has(finding))
+  expect saved.all(finding => replay(finding.messages).crash is not none)
 }
 
-test "a death after a run's last reply is found just if send probes the target before it returns" {
-  probes = each(false, true)
-  report = fuzz(
-    Plan { seed: 1 },
-    open: () => true,
-    send: (edit is_alive, message) => answer_and_die(edit is_alive, message, probes),
-  )
+test "once shrinking has begun, no kill, disk fault or power cut loses the crash" {
+  crash_after(["write"])
+  simulate(() => sim.with_crashes(() => {
+    // It isn't started again, since it would then find the same crash a second time.
+    if FakeTarget.runs.is_empty() {
+      _ = fuzz(Plan { seed: 5, sequences: 1, length: 5 }, send: send_in_a_second) catch _ {}
+    }
+  }))
 
-  expect report.unsent.is_empty()
-  expect report.findings.map(each => outline(each.messages)).join(", ")
-    == if probes { "login(1) quit" } else { "" }
+  Disk.restart(Sim.below(9))
+  if FakeTarget.runs.size > 1 {
+    expect saved_findings().any(finding => finding.original == FakeTarget.runs[0])
+  }
+}
+
+test "a crash that can't be saved stops the fuzzer, with a failure that names its seed and index" {
+  crash_after(["write"])
+  Disk.free_bytes = 0
+  expect fuzz(Plan { seed: 1, length: 5 }) fails io.Error {
+    path: "crash-1-1.json",
+    reason: :full,
+    ..,
+  }
+
+  expect FakeTarget.runs.size == 2
 }
