@@ -20,6 +20,9 @@ pub data BadReply { reason: Text, run: Frozen<List<Message>>, at: Size } where a
 // The shortest sequence whose last reply the check rejected for this reason.
 pub fn BadReply.messages(self) -> [Message] { @run.value[..@at + 1] }
 
+// The application's `check` and `name_bug` belong here too, but they may be closures, and those
+// can't be stored. A `later fn` can, but it can't be `readonly`. So each function that leads to a
+// run is handed both.
 pub type Bench<Session: Owned, Reply: Owned> {
   pub readonly protocol: read Protocol,
   transport: read Transport<Session, Reply>,
@@ -194,6 +197,7 @@ pub fn Bench.reproduce(
   sent = steps[..crash.at + 1]
   again = try @run(sent, :rerun, check, name_bug)
   prove @is_up_to_date(old self) and has_logged(old @crashes, @crashes)
+  prove has_saved_each_crash(old @crashes.bugs)
   if again.bug != crash.bug {
     if is_last_try { return none }
 

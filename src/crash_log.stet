@@ -142,6 +142,20 @@ pub fn CrashLog.is_repeat(self, bug: Text) -> Bool { @settled.has(bug) }
 // A new bug always gets a finding. A known one only does if it has crashed one of the plan's
 // sequences and isn't a repeat, which gives a flaky bug another chance.
 pub fn CrashLog.record(edit self, sent: [Step], detail: Text, bug: Text, purpose: Purpose) {
+  // `Bench.run` needs these spelled out, since its proof doesn't follow the queue through here.
+  claim @waiting.size >= (old @waiting).size
+  claim every at, finding in @waiting {
+    if at < (old @waiting).size {
+      identical(finding, (old @waiting)[at])
+    } else {
+      (purpose == :planned or finding.status == :met_while_shrinking)
+        and finding.bug == bug
+        and finding.original_detail == detail
+        and carries(sent, finding.original)
+        and any save_new(saved) returned _ { identical(saved, finding) }
+    }
+  }
+
   is_own = purpose == :planned
   if @bugs.has(bug) and (not is_own or @is_repeat(bug)) { return }
   messages = messages_of(sent)

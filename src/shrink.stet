@@ -11,11 +11,9 @@ import ./search { Search }
 import ./transport { Verdict, deliver }
 import ./truth { is_truthful, is_truthful_beyond_original }
 
-// Its messages crashed the target with its detail and bug, and a rerun confirmed that.
-spec fn is_confirmed(found: Reproduced) -> Bool {
-  was_rerun(found)
-    and crashed_at_end_of(found.messages, found.detail)
-    and is_named(found.detail, found.bug)
+// They only differ in their messages, and in the detail that those gave.
+spec fn has_same_original(a: Finding, b: Finding) -> Bool {
+  identical(a, Finding { ..b, messages: a.messages, detail: a.detail })
 }
 
 // Shrinks a finding that has only its original so far, and returns the status that it has earned,
@@ -38,12 +36,7 @@ pub fn shrink<Session: Owned, Reply: Owned>(
   claim before save_new(finding: met) { is_truthful(met) }
   claim before save_again(marked, logged) { marks_as_interrupted(marked, logged) }
 
-  claim identical(finding, Finding {
-    ..old finding,
-    messages: finding.messages,
-    detail: finding.detail,
-  })
-
+  claim has_same_original(finding, old finding)
   claim if succeeds {
     result is (:shrunk | :not_reproduced)
       and is_truthful_beyond_original(Finding { ..finding, status: result })
@@ -63,6 +56,11 @@ pub fn shrink<Session: Owned, Reply: Owned>(
 
   var search = Search.new(bench.protocol, original)
   while search.next_candidate() is some(candidate) {
+    invariant deliver never failed and has_logged(old bench.crashes, bench.crashes)
+    invariant bench.is_up_to_date(old bench) and identical(search.protocol, bench.protocol)
+    invariant has_same_original(finding, old finding) and search.best.size <= finding.original.size
+    invariant is_truthful_beyond_original(Finding { ..finding, status: :shrunk })
+
     if try_candidate(edit bench, candidate, finding.bug, check, name_bug) is some(found) {
       search.adopt(candidate, found.messages.size)
       finding.messages = found.messages
@@ -85,6 +83,8 @@ fn try_candidate<Session: Owned, Reply: Owned>(
   name_bug: fn(Text) -> Text,
 ) -> Reproduced? {
   proved require is_legal(bench.protocol, candidate)
+
+  // These repeat some of `shrink`'s claims, since its proof is too long if it has to look in here.
   claim if succeeds or fails LimitReached(_) {
     deliver never failed and has_logged(old bench.crashes, bench.crashes)
   }
@@ -94,7 +94,9 @@ fn try_candidate<Session: Owned, Reply: Owned>(
   claim save_new failed _ or has_saved_each_crash(old bench.crashes.bugs)
   claim if succeeds and result is some(found) {
     found.bug == bug
-      and is_confirmed(found)
+      and was_rerun(found)
+      and crashed_at_end_of(found.messages, found.detail)
+      and is_named(found.detail, bug)
       and found.messages.size <= candidate.size
       and carries(candidate[..found.messages.size], found.messages)
   }
@@ -102,5 +104,6 @@ fn try_candidate<Session: Owned, Reply: Owned>(
   if candidate.is_empty() { return none }
   crash = try bench.run(candidate, :candidate, check, name_bug)
   if crash.bug != bug { return none }
+  prove bench.is_up_to_date(old bench) and has_logged(old bench.crashes, bench.crashes)
   bench.reproduce(candidate, crash, check, name_bug)
 }

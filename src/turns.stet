@@ -148,7 +148,7 @@ fn take_turn<Session: Owned, Reply: Owned>(
 
   claim if succeeds {
     if result.status is :met_while_shrinking {
-      identical(result, old logged)
+      identical(result, old logged) and deliver never called
     } else {
       is_finished(result) and is_in_its_file(result)
     }
