@@ -1,25 +1,31 @@
 #!/bin/sh
-# Builds README.md's first example in a project that adds this package, as a user's would. Then it
-# has that example's transport write a file, which is allowed, and its check or its naming, which
-# mustn't build.
+# Runs README.md's examples in a project that adds this package, as a user's would. Then it has the
+# first one's transport write a file, which is allowed, and its check or its naming, which mustn't
+# build.
 set -e
 package=$PWD
 work=$(mktemp -d)
 trap 'rm -rf "$work"' EXIT
 cd "$work"
 
+# Prints README.md's fenced block with this number.
+block() {
+  awk -v wanted="$1" '/^```/ { fences++; next } fences == 2 * wanted - 1' "$package/README.md"
+}
+
 mkdir src
 head -n 1 "$package/package.stet" > package.stet
 stet add "$package" acme/seqfuzz
 echo "  may use Clock, files, tasks" >> package.stet
-awk '/^```$/ { exit } is_code { print } /^```stet/ { is_code = 1 }' "$package/README.md" > src/main.stet
+block 1 > src/main.stet
 
-stet build src/main.stet -o lamp
-./lamp > printed
-test "$(wc -l < printed)" -eq 2
-grep 'shrunk: .*toggle.*dim.*201.*toggle' printed
-grep '^watchdog reset: sequences \[[0-9]*, ' printed
+stet run src/main.stet > printed
+block 2 | diff - printed
 test "$(ls crashes | wc -l)" -eq 1
+
+block 3 > src/main.tests
+stet test src/main.tests
+rm src/main.tests
 
 # With one message in each sequence, it says what it never tried.
 sed 's/sequences: 10/length: 1/' src/main.stet > src/short.stet
