@@ -15,7 +15,7 @@ import ./src/findings
 import ./src/paths
 import ./src/plans
 import ./src/protocol
-import ./src/reports as report
+import ./src/reports
 import ./src/timer
 import ./src/transport
 import ./src/truth
@@ -41,7 +41,7 @@ pub type Rejection = transport.Rejection
 
 pub type Count = plans.Count
 pub type Plan = plans.Plan
-pub type Report = report.Report
+pub type Report = reports.Report
 pub type Finding = findings.Finding
 pub type Status = findings.Status
 pub type FoundBug = bug_list.FoundBug
@@ -112,12 +112,12 @@ pub fn Fuzzer.run(
   // No other sequence is skipped, no finding is dropped, and each crash is listed under its bug.
   // `fuzz_sequence` has the claim that `shrink_runs` is kept to, and `give_turns` the one that
   // each finding is saved.
-  claim if succeeds { report.is_complete(plan, result) }
-  claim if succeeds { report.accounts_for_each_crash(result) }
+  claim if succeeds { reports.is_complete(plan, result) }
+  claim if succeeds { reports.accounts_for_each_crash(result) }
   claim never uses transport.deliver except [campaign.fuzz_sequence]
 
   // A transition is unsent just when no run sent it.
-  claim if succeeds { report.lists_unsent(@protocol, result) }
+  claim if succeeds { reports.lists_unsent(@protocol, result) }
 
   // Nothing removes or overwrites a saved crash. The application's own code may use files of its
   // own.
