@@ -113,7 +113,7 @@ fn Loops.candidate(edit self, protocol: Protocol, best: [Step]) -> List<Step>? {
       return without(protocol, best, @start, @start + size)
     }
 
-    @move_on()
+    @start += 1
   }
 
   none
@@ -141,6 +141,8 @@ fn Fields.candidate(edit self, protocol: Protocol, best: [Step]) -> List<Step>? 
   proved require is_legal(protocol, best) and @fits(protocol, best)
 
   while @at < best.size {
+    decreases (best.size - @at, protocol.fields_of(best[@at].message.kind).size - @fields_begun)
+
     if @bisection is some(bisection) and bisection.value != bisection.crashing {
       return with_value(protocol, best, @at, bisection.field, bisection.value)
     }
